@@ -1,0 +1,40 @@
+type LightWind = Int where 0 <= it <= 4  // So few speeds make ties common.
+type Bins = Int where 1 <= it <= 60
+
+test "a wind is placed among unsorted forecasts" {
+  forecasts: List<Knots> = [12, 8, 10, 10]
+  expect Case { observed: 0, forecasts }.place() == Place { below: 0, tied: 1, ranks: 5 }
+  expect Case { observed: 10, forecasts }.place() == Place { below: 1, tied: 3, ranks: 5 }
+  expect Case { observed: 13, forecasts }.place() == Place { below: 4, tied: 1, ranks: 5 }
+}
+
+test "the possible places keep the case's ties" {
+  calm = Place { below: 0, tied: 2, ranks: 3 }
+  expect Case { observed: 0, forecasts: [7, 0] }.possible_places()
+    == [Place { below: 2, tied: 1, ranks: 3 }, calm, calm]
+}
+
+test "tied ranks share a case equally" {
+  expect Place { below: 1, tied: 3, ranks: 5 }.spread(5) == [0, 5, 5, 5, 0]
+}
+
+test "a case with fewer ranks is stretched over the bins" {
+  expect Place { below: 1, tied: 1, ranks: 2 }.spread(5) == [0, 0, 1, 2, 2]
+}
+
+test "sound forecasts fill every bin equally" (
+  observed: LightWind,
+  first: LightWind,
+  others: List<LightWind>,
+  bins: Bins,
+) {
+  var forecasts: List<Knots> = [first]
+  for other in others.first_items(9) { forecasts.push(other) }
+  places = Case { observed, forecasts }.possible_places()
+
+  common = 27_720  // Every number of ties up to 11 divides this.
+  for bin in 0..bins {
+    weight = places.sum(place => place.spread(bins)[bin] * (common / place.tied))
+    expect weight == common * places.size
+  }
+}
