@@ -1,0 +1,97 @@
+// Reads a forecaster's CSV file, which has a header and then a row for each case.
+import csv
+import unicode
+import ./ranks { Case, Knots }
+
+// Every row of the file is either one of an airport's cases, or is in `left_out`.
+pub data Sample {
+  forecast_columns: List<Text>,
+  airports: List<Airport>,  // These are in alphabetical order.
+  left_out: List<LeftOut>,
+}
+
+pub data Airport { name: Text, cases: List<Case> } where cases.size >= 1
+
+// A row that's well formed, but has nothing to rank.
+pub data LeftOut { line: Int, airport: Text, gap: Gap }
+
+pub table Gap | description: Str {
+  observation | "no observed wind"
+  forecasts   | "no forecasts"
+}
+
+pub data Invalid { line: Int, reason: Text }
+
+// The positions of the columns in each row.
+data Columns { airport: Int, observed: Int, forecasts: List<Int> }
+
+// These columns are for the forecaster's own reference, and aren't read.
+const label_columns: List<Text> = ["case", "date", "time"]
+const missing_marks: List<Text> = ["", "m", "na"]
+
+pub fn parse(text: Str) -> Sample {
+  read_rows(text) catch csv.ParseError(problem) {
+    fail Invalid { line: problem.line, reason: "{problem.kind.message()}" }
+  }
+}
+
+fn read_rows(text: Str) -> Sample {
+  var reader = csv.named_reader(text, ',')
+  reader.rename_columns(name => unicode.trim(name).lower_ascii())
+  columns = find_columns(reader.names, reader.line)
+
+  var cases = Map<Text, List<Case>>(), left_out = List<LeftOut>()
+  while reader.next() {
+    line = reader.line
+    airport = unicode.upper(unicode.trim(reader.row[columns.airport]))
+    if airport.is_empty() { fail Invalid { line, reason: "the airport is blank" } }
+
+    observation = read_wind(reader, columns.observed)
+    forecasts = columns.forecasts.filter_map(column => read_wind(reader, column))
+    match observation {
+      none => left_out.push(LeftOut { line, airport, gap: :observation })
+      some(_) if forecasts.is_empty() => left_out.push(LeftOut { line, airport, gap: :forecasts })
+      some(observed) => cases.get_or_insert(airport, []).push(Case { observed, forecasts })
+    }
+  }
+
+  var airports = cases.map((name, its_cases) => Airport { name, cases: its_cases })
+  airports.sort_by(airport => airport.name[..])
+  forecast_columns: List<Text> = columns.forecasts.map(column => copy reader.names[column])
+  Sample { forecast_columns, airports, left_out }
+}
+
+fn find_columns(names: [Text], line: Int) -> Columns {
+  var airport: Int? = none, observed: Int? = none, forecasts = List<Int>()
+  for column, name in names {
+    match name {
+      "airport" => airport = column
+      "observed" => observed = column
+      // Row numbers are often exported without a name, and would pass for forecasts.
+      "" => fail Invalid { line, reason: "column {column + 1} has no name" }
+      else => if not label_columns.has(name) { forecasts.push(column) }
+    }
+  }
+
+  if airport is some(airport_at) and observed is some(observed_at) and forecasts.size >= 1 {
+    return Columns { airport: airport_at, observed: observed_at, forecasts }
+  }
+
+  fail Invalid {
+    line,
+    reason: "expected a header with airport, observed and at least one forecast",
+  }
+}
+
+// Returns none if the cell is marked as missing.
+fn read_wind(reader: csv.Reader, column: Int) -> Knots? {
+  cell = unicode.trim(reader.row[column])
+  if missing_marks.has(cell.lower_ascii()) { return none }
+
+  if cell.to_int() is some(number) and Knots.of(number) is some(knots) { return knots }
+
+  fail Invalid {
+    line: reader.line,
+    reason: "expected whole knots in column \"{reader.names[column]}\", but found \"{cell}\"",
+  }
+}

@@ -1,0 +1,73 @@
+fn refusal(text: Str) -> Text {
+  _ = parse(text) catch e { return "{e.line}: {e.reason}" }
+  "accepted"
+}
+
+test "cases are grouped by airport, however its name is typed" {
+  sample = parse(
+    "\u{feff}Time, Observed ,A,Airport,B\r\n06Z,5,4,lfpg,6\r\n\r\n,0,1, EGLL,2\r\n,9, 8,LFPG,7"
+  )
+  expect sample.forecast_columns == ["a", "b"]
+  expect sample.airports == [
+    Airport { name: "EGLL", cases: [Case { observed: 0, forecasts: [1, 2] }] },
+    Airport {
+      name: "LFPG",
+      cases: [Case { observed: 5, forecasts: [4, 6] }, Case { observed: 9, forecasts: [8, 7] }],
+    },
+  ]
+}
+
+test "a missing forecast is not a calm" {
+  sample = parse("airport,observed,a,b,c\nX,3,0,{each("", " ", "M", "NA", "na")},4")
+  expect sample.airports[0].cases == [Case { observed: 3, forecasts: [0, 4] }]
+}
+
+test "rows with nothing to rank are listed" {
+  sample = parse("airport,observed,a,b\nX,,1,2\n\nY,3,,M\n")
+  expect sample.airports.is_empty()
+  expect sample.left_out == [
+    LeftOut { line: 2, airport: "X", gap: :observation },
+    LeftOut { line: 4, airport: "Y", gap: :forecasts },
+  ]
+}
+
+test "only whole knots are winds, even in a row that would be left out" {
+  cell = each("-1", "7.5", "12G20", "1e2", "calm", "99999999999999999999")
+  expect refusal("airport,observed,a\nX,{each("1", "")},{cell}")
+    == "2: expected whole knots in column \"a\", but found \"{cell}\""
+  expect refusal("airport,observed,a\nX,{cell},1")
+    == "2: expected whole knots in column \"observed\", but found \"{cell}\""
+}
+
+test "a header needs an airport, an observation and a forecast" {
+  expect refusal(each("", "airport,a", "observed,a", "airport,observed,date", "X,1,2"))
+    == "1: expected a header with airport, observed and at least one forecast"
+}
+
+test "a file that could be misread is refused" {
+  expect refusal(",airport,observed,a\n0,X,1,2") == "1: column 1 has no name"
+  expect refusal("airport,observed,a\n ,1,2") == "2: the airport is blank"
+  expect refusal("airport,observed,a,A\nX,1,2,3") == "1: {csv.ErrorKind.duplicate_column.message()}"
+  expect refusal("airport,observed,a,b\n{each("X,1,2", "X,1,2,3,4")}")
+    == "2: {csv.ErrorKind.wrong_cell_count.message()}"
+}
+
+test "every row is a case or is listed" (rows: List<(Bool, u8?, u8?, u8?)>) {
+  var text = "airport,observed,a,b\n"
+  for (is_first, observed, a, b) in rows {
+    cells = [observed, a, b].map(wind => wind.map(knots => "{knots}") else "")
+    text.add("{if is_first { "X" } else { "Y" }},{cells.join(",")}\n")
+  }
+
+  sample = parse(text)
+  usable = rows.count(((_, observed, a, b)) => observed is not none and (a else b) is not none)
+  expect sample.airports.sum(airport => airport.cases.size) == usable
+  expect sample.left_out.size == rows.size - usable
+}
+
+test "damaged input is read or refused, and never panics" (position: u8, new_byte: Ascii?) {
+  var text = copy "airport,date,observed,a,b\n\"X\",1 May,12,M,9\nY,,,3,4\n".bytes
+  index = Int(position) % text.size
+  if new_byte is some(byte) { text[index] = byte } else { text.truncate(index) }
+  _ = refusal(text.utf8_lossy())
+}
