@@ -1,4 +1,5 @@
 // Where an observed wind stands among its forecasts.
+import ./fraction { Fraction }
 
 pub type Knots = Int where it >= 0
 
@@ -42,11 +43,11 @@ fn place_of(value: Knots, values: [Knots]) -> Place {
 }
 
 // The number of parts that `parts_in_bin` divides a case into.
-pub fn Place.parts(self, bins: Int) -> Int { @tied * bins }
+fn Place.parts(self, bins: Int) -> Int { @tied * bins }
 
 // Returns how many of the case's parts fall in one of `bins` equal bins, counted from 0. The case's
 // own ranks are stretched to span the bins, so that cases of any size can share a histogram.
-pub fn Place.parts_in_bin(self, bin: Int, bins: Int) -> Int {
+fn Place.parts_in_bin(self, bin: Int, bins: Int) -> Int {
   require 0 <= bin < bins
   claim result >= 0
 
@@ -61,7 +62,7 @@ pub fn Place.parts_in_bin(self, bin: Int, bins: Int) -> Int {
 }
 
 // Returns the case's parts in each bin.
-pub fn Place.spread(self, bins: Int) -> List<Int> {
+fn Place.spread(self, bins: Int) -> List<Int> {
   require bins >= 1
   claim result.size == bins
   claim every bin, parts in result { parts == @parts_in_bin(bin, bins) }
@@ -77,4 +78,21 @@ pub fn Place.spread(self, bins: Int) -> List<Int> {
   }
 
   spread
+}
+
+// Returns the weight on each rank, from the lowest, with as many ranks as the fullest case has.
+pub fn histogram(cases: [Case]) -> List<Fraction> {
+  places = cases.map(case => case.place())
+  bins = places.map(place => place.ranks).max() else return []
+
+  var weights = List.filled(bins, Fraction(0))
+  for place in places {
+    for bin, parts in place.spread(bins) {
+      if parts > 0 {
+        weights[bin] = weights[bin].add(Fraction(parts, place.parts(bins)))
+      }
+    }
+  }
+
+  weights
 }

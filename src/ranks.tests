@@ -1,6 +1,12 @@
 type LightWind = Int where 0 <= it <= 4  // So few speeds make ties common.
 type Bins = Int where 1 <= it <= 60
 
+fn case_of(observed: LightWind, first: LightWind, others: [LightWind]) -> Case {
+  var forecasts: List<Knots> = [first]
+  for other in others.first_items(9) { forecasts.push(other) }
+  Case { observed, forecasts }
+}
+
 test "a wind is placed among unsorted forecasts" {
   forecasts: List<Knots> = [12, 8, 10, 10]
   expect Case { observed: 0, forecasts }.place() == Place { below: 0, tied: 1, ranks: 5 }
@@ -28,13 +34,19 @@ test "sound forecasts fill every bin equally" (
   others: List<LightWind>,
   bins: Bins,
 ) {
-  var forecasts: List<Knots> = [first]
-  for other in others.first_items(9) { forecasts.push(other) }
-  places = Case { observed, forecasts }.possible_places()
+  places = case_of(observed, first, others).possible_places()
 
   common = 27_720  // Every number of ties up to 11 divides this.
   for bin in 0..bins {
     weight = places.sum(place => place.spread(bins)[bin] * (common / place.tied))
     expect weight == common * places.size
   }
+}
+
+test "a histogram weighs exactly as much as its cases" (
+  rows: List<(LightWind, LightWind, List<LightWind>)>,
+) {
+  cases = rows.map(((observed, first, others)) => case_of(observed, first, others))
+  total = fraction.sum(histogram(cases))
+  expect total.is_at_most(Fraction(cases.size)) and Fraction(cases.size).is_at_most(total)
 }

@@ -1,0 +1,69 @@
+// Exact fractions of any size.
+import big { Integer }
+
+// A Fraction isn't kept in lowest terms, so compare by `is_at_most` and not by `==`.
+pub type Fraction { pub readonly numerator: Integer, pub readonly denominator: Integer }
+  claim @denominator.value() > 0
+
+pub spec fn Fraction.top(self) -> Int { @numerator.value() }
+pub spec fn Fraction.bottom(self) -> Int { @denominator.value() }
+
+pub fn Fraction.new(numerator: Int, denominator: Int = 1) -> Fraction {
+  require denominator > 0
+  claim result.top() == numerator and result.bottom() == denominator
+
+  Fraction { numerator: Integer.from_int(numerator), denominator: Integer.from_int(denominator) }
+}
+
+pub fn Fraction.add(self, other: Fraction) -> Fraction {
+  claim result.top() == @top() * other.bottom() + other.top() * @bottom()
+  claim result.bottom() == @bottom() * other.bottom()
+
+  Fraction {
+    numerator: @numerator.mul(other.denominator).add(other.numerator.mul(@denominator)),
+    denominator: @denominator.mul(other.denominator),
+  }
+}
+
+pub fn Fraction.times(self, factor: Int) -> Fraction {
+  claim result.top() == @top() * factor and result.bottom() == @bottom()
+
+  Fraction { numerator: @numerator.mul_int(factor), denominator: @denominator }
+}
+
+pub fn Fraction.divided_by(self, divisor: Fraction) -> Fraction {
+  require divisor.numerator.sign() > 0
+  claim result.top() == @top() * divisor.bottom() and result.bottom() == @bottom() * divisor.top()
+
+  Fraction {
+    numerator: @numerator.mul(divisor.denominator),
+    denominator: @denominator.mul(divisor.numerator),
+  }
+}
+
+pub fn Fraction.is_at_most(self, other: Fraction) -> Bool {
+  claim result == (@top() * other.bottom() <= other.top() * @bottom())
+
+  @numerator.mul(other.denominator).compare(other.numerator.mul(@denominator)) <= 0
+}
+
+pub fn sum(fractions: [Fraction]) -> Fraction {
+  var total = Fraction(0)
+  for fraction in fractions { total = total.add(fraction) }
+  total
+}
+
+// Returns the nearest whole number. The fraction has to be within an Int's range.
+pub fn Fraction.rounded(self) -> Int {
+  nearest = @numerator.div_rounded(@denominator, :half_up) else panic("a denominator isn't 0")
+  nearest.to_int() else panic("only small fractions are rounded")
+}
+
+// Writes a fraction that isn't negative, with this many decimal places.
+pub fn Fraction.to_fixed(self, places: Int) -> Text {
+  require 1 <= places <= 9, not @numerator.negative
+
+  scale = 10.pow(places)
+  units = @times(scale).rounded()
+  "{units / scale}.{(units % scale).zero_pad(places)}"
+}

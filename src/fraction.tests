@@ -1,0 +1,12 @@
+test "thirds add up to exactly one" {
+  total = sum([Fraction(1, 3), Fraction(2, 6), Fraction(1).divided_by(Fraction(3))])
+  expect total.is_at_most(Fraction(1)) and Fraction(1).is_at_most(total)
+  expect not total.is_at_most(Fraction(999_999_999_999_999_999, 1_000_000_000_000_000_000))
+}
+
+test "decimals are rounded to the nearest" {
+  expect Fraction(0).to_fixed(2) == "0.00"
+  expect Fraction(2, 3).to_fixed(2) == "0.67"
+  expect Fraction(1, 8).to_fixed(2) == "0.13"
+  expect Fraction(1999, 200).to_fixed(2) == "10.00"
+}
