@@ -1,0 +1,27 @@
+type Gain = Int where -6 <= it <= 6
+type Scale = Int where 1 <= it <= 6
+
+// Tries every way, one at a time.
+fn count_by_hand(draws: [Draw], total: Int) -> Int {
+  if draws.is_empty() {
+    return if total >= 0 { 1 } else { 0 }
+  }
+
+  draws[0].sum(gain => count_by_hand(draws[1..], total + gain))
+}
+
+test "the count is the same as trying every way" (rows: List<(Scale, List<Gain>)>) {
+  draws: List<Draw> =
+    rows.first_items(6).map(((scale, gains)) => { gains.first_items(4).map(gain => scale * gain) })
+  expect count_ways(draws).to_int() == count_by_hand(draws, 0)
+}
+
+test "three dice make 11 or more in half of their 216 ways" {
+  die: Draw = [1, 2, 3, 4, 5, 6]
+  expect count_ways([die, die, [-11], die]).to_int() == 108
+}
+
+test "a count may be too large for an Int" {
+  coin: Draw = [-1, 1]
+  expect count_ways(List.filled(101, coin)) == Integer.from_int(2).pow(100)
+}
