@@ -1,7 +1,7 @@
 // Exact fractions of any size.
 import big { Integer }
 
-// A Fraction isn't kept in lowest terms, so compare by `is_at_most` and not by `==`.
+// A Fraction isn't kept in lowest terms, so compare by `equals` and not by `==`.
 pub type Fraction { pub readonly numerator: Integer, pub readonly denominator: Integer }
   claim @denominator.value() > 0
 
@@ -13,6 +13,13 @@ pub fn Fraction.new(numerator: Int, denominator: Int = 1) -> Fraction {
   claim result.top() == numerator and result.bottom() == denominator
 
   Fraction { numerator: Integer.from_int(numerator), denominator: Integer.from_int(denominator) }
+}
+
+pub fn Fraction.of(take numerator: Integer, take denominator: Integer) -> Fraction {
+  require denominator.sign() > 0
+  claim result.top() == old numerator.value() and result.bottom() == old denominator.value()
+
+  Fraction { numerator, denominator }
 }
 
 pub fn Fraction.add(self, other: Fraction) -> Fraction {
@@ -47,16 +54,31 @@ pub fn Fraction.is_at_most(self, other: Fraction) -> Bool {
   @numerator.mul(other.denominator).compare(other.numerator.mul(@denominator)) <= 0
 }
 
+pub fn Fraction.equals(self, other: Fraction) -> Bool {
+  @is_at_most(other) and other.is_at_most(self)
+}
+
 pub fn sum(fractions: [Fraction]) -> Fraction {
   var total = Fraction(0)
   for fraction in fractions { total = total.add(fraction) }
   total
 }
 
-// Returns the nearest whole number. The fraction has to be within an Int's range.
-pub fn Fraction.rounded(self) -> Int {
-  nearest = @numerator.div_rounded(@denominator, :half_up) else panic("a denominator isn't 0")
-  nearest.to_int() else panic("only small fractions are rounded")
+pub fn Fraction.is_whole(self) -> Bool {
+  division = @numerator.div_rem_floor(@denominator) else panic("a denominator isn't 0")
+  division.remainder.is_zero()
+}
+
+// Returns the denominator that the fraction has in lowest terms.
+pub fn Fraction.lowest_denominator(self) -> Integer {
+  common = @numerator.magnitude.gcd(@denominator.magnitude).to_integer()
+  @denominator.div_rounded(common, :down) else panic("a denominator isn't 0")
+}
+
+// The fraction has to be within an Int's range.
+pub fn Fraction.rounded(self, rounding: Round = :half_up) -> Int {
+  whole = @numerator.div_rounded(@denominator, rounding) else panic("a denominator isn't 0")
+  whole.to_int() else panic("only small fractions are rounded")
 }
 
 // Writes a fraction that isn't negative, with this many decimal places.

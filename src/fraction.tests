@@ -1,6 +1,6 @@
 test "thirds add up to exactly one" {
   total = sum([Fraction(1, 3), Fraction(2, 6), Fraction(1).divided_by(Fraction(3))])
-  expect total.is_at_most(Fraction(1)) and Fraction(1).is_at_most(total)
+  expect total.equals(Fraction(1))
   expect not total.is_at_most(Fraction(999_999_999_999_999_999, 1_000_000_000_000_000_000))
 }
 

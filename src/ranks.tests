@@ -48,5 +48,5 @@ test "a histogram weighs exactly as much as its cases" (
 ) {
   cases = rows.map(((observed, first, others)) => case_of(observed, first, others))
   total = fraction.sum(histogram(cases))
-  expect total.is_at_most(Fraction(cases.size)) and Fraction(cases.size).is_at_most(total)
+  expect total.equals(Fraction(cases.size))
 }

@@ -1,0 +1,47 @@
+// Works out tail chances for draws whose gains are fractions.
+import big { Integer }
+import ./counting
+import ./fraction { Fraction }
+
+// The gains that one draw can give, which are equally likely. Each is between -1 and 1.
+pub type Gains = List<Fraction> where it.size >= 1
+
+// If `is_exact` is false, the exact chance is no greater than `value`.
+pub data Chance { value: Fraction, is_exact: Bool }
+
+// Gains that are too intricate to count exactly are rounded up to a multiple of 1 / this. Every
+// number up to 10 divides it, so that the commonest shares don't change.
+const coarse_scale = 2520
+
+// Returns the chance that one gain from each draw adds up to zero or more.
+pub fn tail_chance(draws: [Gains]) -> Chance {
+  chance_at_scale(draws, common_denominator(draws) else coarse_scale)
+}
+
+// Counts in units of 1 / `scale`. Rounding a gain up can only add to the ways.
+fn chance_at_scale(draws: [Gains], scale: Int) -> Chance {
+  scaled = draws.map(gains => gains.map(gain => gain.times(scale).rounded(:ceiling)))
+  Chance {
+    value: Fraction.of(counting.count_ways(scaled), count_all_ways(draws)),
+    is_exact: draws.all(gains => gains.all(gain => gain.times(scale).is_whole())),
+  }
+}
+
+fn count_all_ways(draws: [Gains]) -> Integer {
+  var count = Integer.from_int(1)
+  for gains in draws { count = count.mul_int(gains.size) }
+  count
+}
+
+// Returns the least common denominator, or none if totals in that unit wouldn't fit in an Int.
+fn common_denominator(draws: [Gains]) -> Int? {
+  var common = 1
+  for gains in draws {
+    for gain in gains {
+      common = try common.checked_mul(try gain.times(common).lowest_denominator().to_int())
+    }
+  }
+
+  _ = try common.checked_mul(draws.size + 1)
+  common
+}

@@ -1,0 +1,49 @@
+type Numerator = Int where -12 <= it <= 12
+type Denominator = Int where 1 <= it <= 12
+type SmallGain = (Numerator, Denominator)
+type SmallDraw = (SmallGain, List<SmallGain>)
+
+fn draws_of(rows: [SmallDraw]) -> List<Gains> {
+  rows.first_items(5).map(((first, others)) => {
+    ([first] + others.first_items(3)).map(((top, bottom)) => Fraction(top % (bottom + 1), bottom))
+  })
+}
+
+// Tries every way, one at a time.
+fn chance_by_hand(draws: [Gains], total: Fraction) -> Fraction {
+  if draws.is_empty() {
+    return Fraction(if total.numerator.negative { 0 } else { 1 })
+  }
+
+  chances = draws[0].map(gain => chance_by_hand(draws[1..], total.add(gain)))
+  fraction.sum(chances).divided_by(Fraction(chances.size))
+}
+
+test "the chance is the same as trying every way" (rows: List<SmallDraw>) {
+  draws = draws_of(rows)
+  chance = tail_chance(draws)
+  expect chance.is_exact and chance.value.equals(chance_by_hand(draws, Fraction(0)))
+}
+
+test "a coarse scale never understates the chance" (rows: List<SmallDraw>, scale: Denominator) {
+  draws = draws_of(rows)
+  (chance, exact) = (chance_at_scale(draws, scale), chance_by_hand(draws, Fraction(0)))
+  expect exact.is_at_most(chance.value)
+  expect chance.value.equals(exact) or not chance.is_exact
+}
+
+test "a total of exactly zero is in the tail, and the least bit below it isn't" {
+  tenth: Gains = [Fraction(1, 10)]
+  expect tail_chance([tenth, tenth, tenth, [Fraction(-3, 10)]]).value.equals(Fraction(1))
+  expect tail_chance([tenth, [Fraction(-100_000_000_001, 1_000_000_000_000)]]).value
+    .equals(Fraction(0))
+}
+
+test "denominators too large to combine give a bound" {
+  draws: List<Gains> = [1_000_000_007, 1_000_000_009, 998_244_353].map(prime => {
+    [Fraction(0), Fraction(1 - prime, prime)]
+  })
+
+  chance = tail_chance(draws)
+  expect not chance.is_exact and chance.value.equals(Fraction(1, 8))
+}
