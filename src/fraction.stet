@@ -32,6 +32,8 @@ pub fn Fraction.add(self, other: Fraction) -> Fraction {
   }
 }
 
+pub fn Fraction.subtract(self, other: Fraction) -> Fraction { @add(other.times(-1)) }
+
 pub fn Fraction.times(self, factor: Int) -> Fraction {
   claim result.top() == @top() * factor and result.bottom() == @bottom()
 
@@ -62,6 +64,12 @@ pub fn sum(fractions: [Fraction]) -> Fraction {
   var total = Fraction(0)
   for fraction in fractions { total = total.add(fraction) }
   total
+}
+
+pub fn mean(fractions: [Fraction]) -> Fraction {
+  require fractions.size >= 1
+
+  sum(fractions).divided_by(Fraction(fractions.size))
 }
 
 pub fn Fraction.is_whole(self) -> Bool {
