@@ -37,7 +37,7 @@ pub fn Fraction.subtract(self, other: Fraction) -> Fraction { @add(other.times(-
 pub fn Fraction.times(self, factor: Int) -> Fraction {
   claim result.top() == @top() * factor and result.bottom() == @bottom()
 
-  Fraction { numerator: @numerator.mul_int(factor), denominator: @denominator }
+  Fraction { numerator: @numerator.mul_int(factor), denominator: copy @denominator }
 }
 
 pub fn Fraction.divided_by(self, divisor: Fraction) -> Fraction {

@@ -1,0 +1,46 @@
+// Decides which faults to declare, allowing for how many tests were made.
+import ./faults { Fault, Test }
+import ./fraction { Fraction }
+import ./input { Airport }
+
+// The chance that the user accepts of any false alarm in the whole report.
+pub type Alpha = Decimal(9) where 0 < it < 1, "has to be between 0 and 1"
+
+const alpha_scale = 1_000_000_000
+
+pub data Verdict {
+  alpha: Alpha,
+  test_count: Int,
+  threshold: Fraction,
+  airports: List<AirportVerdict>,
+}
+
+pub data AirportVerdict { airport: Airport, findings: List<Finding> }
+pub data Finding { test: Test, is_declared: Bool }
+
+pub fn judge(airports: [Airport], alpha: Alpha) -> Verdict {
+  require airports.size >= 1
+
+  // Bonferroni's adjustment holds even though an airport's tests depend on each other.
+  test_count = airports.size * Fault.all.size
+  threshold = Fraction(alpha.units, alpha_scale).divided_by(Fraction(test_count))
+  Verdict {
+    alpha,
+    test_count,
+    threshold,
+    airports: airports.map(airport => judge_airport(airport, threshold)),
+  }
+}
+
+fn judge_airport(airport: Airport, threshold: Fraction) -> AirportVerdict {
+  findings = Fault.all.map(fault => {
+    test = faults.run_test(fault, airport.cases)
+    Finding { test, is_declared: test.chance.value.is_at_most(threshold) }
+  })
+
+  AirportVerdict { airport, findings }
+}
+
+pub fn AirportVerdict.declared(self) -> List<Fault> {
+  @findings.filter(finding => finding.is_declared).map(finding => finding.test.fault)
+}

@@ -1,0 +1,71 @@
+import ./faults { SmallCase }
+import ./ranks { Case }
+
+type Percent = Int where 1 <= it <= 99
+
+fn faults_of(cases: [Case], alpha: Alpha = 0.05) -> List<Fault> {
+  judge([Airport { name: "X", cases }], alpha).airports[0].declared()
+}
+
+// Returns twelve cases for each of these winds, all with the same forecasts.
+fn cases_with(winds: [ranks.Knots]) -> List<Case> {
+  winds.flat_map(observed => List.filled(12, Case { observed, forecasts: [10, 12, 14, 16] }))
+}
+
+test "each fault is named for what's wrong with the forecasts" {
+  expect faults_of(cases_with([9, 11, 13, 15, 17])) == []
+  expect faults_of(cases_with([15, 16])) == [:biased_low]
+  expect faults_of(cases_with([10, 11])) == [:biased_high]
+  expect faults_of(cases_with([9, 17])) == [:too_narrow]
+  expect faults_of(cases_with([11, 15])) == [:too_wide]
+  expect faults_of(cases_with([25])) == [:biased_low, :too_narrow]
+}
+
+test "a chance that equals the threshold passes it" {
+  cases = List.filled(6, Case { observed: 9, forecasts: [5] })  // The chance is 1/64.
+  expect faults_of(cases, 0.0625) == [:biased_low]
+  expect faults_of(cases, 0.062499999) == []
+}
+
+test "another airport's tests tighten the threshold" {
+  windy = Airport { name: "A", cases: List.filled(7, Case { observed: 9, forecasts: [5] }) }
+  calm = Airport { name: "B", cases: [Case { observed: 0, forecasts: [0] }] }
+  expect judge([windy], 0.05).airports[0].declared() == [:biased_low]
+  expect judge([windy, calm], 0.05).airports[0].declared() == []
+}
+
+// Returns every sample that comes of swapping each case's wind with one of its forecasts, or none.
+// If the forecasts are sound, these samples are equally likely.
+fn reshuffled(cases: [Case]) -> List<List<Case>> {
+  var samples: List<List<Case>> = [[]]
+  for case in cases {
+    var choices: List<Case> = [case]
+    for index, forecast in case.forecasts {
+      var forecasts = copy case.forecasts
+      forecasts[index] = case.observed
+      choices.push(Case { observed: forecast, forecasts })
+    }
+
+    samples = samples.flat_map(sample => choices.map(choice => sample + [choice]))
+  }
+
+  samples
+}
+
+test "sound forecasts are accused no more often than the user allowed" (
+  pair: (SmallCase, SmallCase),
+  others: List<SmallCase>,
+  percent: Percent,
+  is_split: Bool,
+) {
+  alpha = Alpha.units(percent * 10_000_000)
+  samples =
+    reshuffled(([pair.0, pair.1] + others.first_items(1)).map(small => faults.case_of(small, 3)))
+  accused = samples.count(cases => {
+    groups = cases.chunks(if is_split { 2 } else { 3 })
+    verdict = judge(groups.map(group => Airport { name: "X", cases: group }), alpha)
+    verdict.airports.any(airport => not airport.declared().is_empty())
+  })
+
+  expect accused * 100 <= percent * samples.size
+}
