@@ -97,3 +97,24 @@ pub fn Fraction.to_fixed(self, places: Int) -> Text {
   units = @times(scale).rounded()
   "{units / scale}.{(units % scale).zero_pad(places)}"
 }
+
+// Writes a fraction above 0 and up to 1 with three significant digits, as 0.0123 or 1.23e-7.
+pub fn Fraction.to_significant(self, rounding: Round = :half_up) -> Text {
+  require @numerator.sign() > 0, @is_at_most(Fraction(1))
+
+  var scaled = @times(100), exponent = 0
+  while not Fraction(100).is_at_most(scaled) {
+    scaled = scaled.times(10)
+    exponent -= 1
+  }
+
+  var digits = scaled.rounded(rounding)
+  if digits == 1000 { (digits, exponent) = (100, exponent + 1) }
+
+  mantissa = "{digits / 100}.{(digits % 100).zero_pad(2)}"
+  match exponent {
+    0 => mantissa
+    -4..=-1 => "0.{"0".repeat(-exponent - 1)}{digits}"
+    else => "{mantissa}e{exponent}"
+  }
+}

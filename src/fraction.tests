@@ -10,3 +10,14 @@ test "decimals are rounded to the nearest" {
   expect Fraction(1, 8).to_fixed(2) == "0.13"
   expect Fraction(1999, 200).to_fixed(2) == "10.00"
 }
+
+test "a chance keeps three significant digits" {
+  expect Fraction(1).to_significant() == "1.00"
+  expect Fraction(9996, 10_000).to_significant() == "1.00"
+  expect Fraction(996, 10_000).to_significant() == "0.0996"
+  expect Fraction(1, 3).to_significant(:ceiling) == "0.334"
+  expect Fraction(1, 10_000).to_significant() == "0.000100"
+  expect Fraction(2, 30_000).to_significant() == "6.67e-5"
+  expect Fraction.of(Integer.from_int(1), Integer.from_int(10).pow(400)).to_significant()
+    == "1.00e-400"
+}

@@ -1,4 +1,4 @@
-// windrank [FILE]
+// windrank [--alpha CHANCE] [FILE]
 //
 // Reads the cases, and reports on each airport. Only this module reaches outside the program.
 import cli
@@ -6,12 +6,16 @@ import io
 import system
 import ./input
 import ./report
+import ./verdict
 
 // Tests whether observed winds fall evenly among their forecasts. FILE, or else standard input, is
 // CSV with the columns airport, observed and one for each forecast, in whole knots.
-data Options { file: cli.FileOrDash? }
+data Options {
+  file: cli.FileOrDash?,
+  alpha: verdict.Alpha = 0.05,  // the accepted chance of any false alarm
+}
 
-Options is cli.Cli { file as "FILE" }
+Options is cli.Cli { file as "FILE", alpha as "--alpha CHANCE" }
 
 // The ways that a run can fail. Each one holds the message for the user.
 type Failure = bad_input(Text) | read_failed(Text) | write_failed(Text)
@@ -28,7 +32,8 @@ fn read_sample(file: cli.FileOrDash?) -> input.Sample {
 }
 
 fn run(options: Options) {
-  output = report.render(read_sample(options.file))
+  sample = read_sample(options.file)
+  output = report.render(sample, verdict.judge(sample.airports, options.alpha))
   io.with_stdout(printer => printer(output)) catch e {
     fail Failure.write_failed("the output is incomplete: {e.text()}")
   }

@@ -16,9 +16,10 @@ fn with_tool(scene: fn()) {
 test "a report shows shared ties, missing forecasts and rows that were left out" with scenarios {
   expected = """
     Forecasts: a, b, c
+    Threshold: 0.05 / 4 tests = 0.0125
     Left out: line 5, BIKF, has no observed wind
 
-    EGLL
+    EGLL: no fault found
       3 cases, 1 with missing forecasts
 
       Rank  Weight
@@ -27,10 +28,32 @@ test "a report shows shared ties, missing forecasts and rows that were left out"
          3    0.83  ######################
          4    1.50  ########################################
 
+      Fault        The wind                Seen  Expected  Chance  Found
+      biased low   leans high             66.7%     50.0%  0.219   no
+      biased high  leans low              33.3%     50.0%  0.938   no
+      too narrow   lands at the extremes  77.8%     66.7%  0.500   no
+      too wide     avoids the extremes    22.2%     33.3%  0.875   no
+
     """
   with_tool(() => {
     expect run_command(each("small.csv", "-", ""), input: small_file)
       == CommandResult { stdout: expected }
+  })
+}
+
+test "faults are declared at the user's threshold" with scenarios {
+  gale = "airport,observed,a,b,c\n{"EGPB,40,20,22,25\n".repeat(7)}"
+  with_tool(() => {
+    usual = run_command("", input: gale).stdout
+    expect usual.contains("EGPB: the forecasts look biased low and too narrow\n")
+    expect usual.contains("leans high              87.5%     50.0%  6.10e-5  YES\n")
+
+    strict = run_command("--alpha 0.01", input: gale).stdout
+    expect strict.contains("Threshold: 0.01 / 4 tests = 0.00250\n")
+    expect strict.contains("EGPB: the forecasts look biased low\n")
+
+    refused = run_command("--alpha={each("0", "1", "-0.1", "5%", "0.0000000001")}", input: gale)
+    expect refused.exit_code == 2 and refused.stdout == "" and refused.stderr.contains("--alpha")
   })
 }
 

@@ -2,22 +2,26 @@
 import printf
 import unicode
 import ./fraction { Fraction }
-import ./input { Airport, Sample }
+import ./input { Sample }
+import ./odds { Chance }
 import ./ranks
+import ./verdict { AirportVerdict, Finding, Verdict }
 
 const longest_bar = 40
 
-pub fn render(sample: Sample) -> Text {
-  var sections: List<Text> = [introduction(sample)]
-  for airport in sample.airports {
+pub fn render(sample: Sample, judged: Verdict) -> Text {
+  var sections: List<Text> = [introduction(sample, judged)]
+  for airport in judged.airports {
     sections.push(airport_section(airport, sample.forecast_columns.size))
   }
 
   sections.join("\n")
 }
 
-fn introduction(sample: Sample) -> Text {
+fn introduction(sample: Sample, judged: Verdict) -> Text {
+  alpha = judged.alpha.text().without_trailing_zeros()
   var text = "Forecasts: {printf.replace_control_chars(sample.forecast_columns.join(", "))}\n"
+  text.add("Threshold: {alpha} / {judged.test_count} tests = {judged.threshold.to_significant()}\n")
   for row in sample.left_out {
     airport = printf.replace_control_chars(row.airport)
     text.add("Left out: line {row.line}, {airport}, has {row.gap.description}\n")
@@ -26,13 +30,44 @@ fn introduction(sample: Sample) -> Text {
   text
 }
 
-fn airport_section(airport: Airport, forecast_count: Int) -> Text {
-  var text = "{printf.replace_control_chars(airport.name)}\n"
-  text.add("  {airport.cases.size.with_noun("case", "cases")}")
-  incomplete = airport.cases.count(case => case.forecasts.size < forecast_count)
+fn airport_section(judged: AirportVerdict, forecast_count: Int) -> Text {
+  cases = judged.airport.cases
+  var text = "{printf.replace_control_chars(judged.airport.name)}: {headline(judged)}\n"
+  text.add("  {cases.size.with_noun("case", "cases")}")
+  incomplete = cases.count(case => case.forecasts.size < forecast_count)
   if incomplete > 0 { text.add(", {incomplete} with missing forecasts") }
 
-  "{text}\n\n{histogram_table(ranks.histogram(airport.cases))}"
+  "{text}\n\n{histogram_table(ranks.histogram(cases))}\n{findings_table(judged.findings)}"
+}
+
+fn headline(judged: AirportVerdict) -> Text {
+  declared = judged.declared()
+  if declared.is_empty() { return "no fault found" }
+  "the forecasts look {declared.map(fault => fault.title).join(" and ")}"
+}
+
+fn findings_table(findings: [Finding]) -> Text {
+  var rows: List<List<Text>> = [["Fault", "The wind", "Seen", "Expected", "Chance", "Found"]]
+  for finding in findings {
+    test = finding.test
+    rows.push([
+      test.fault.title,
+      test.fault.sign,
+      percent(test.seen),
+      percent(test.expected),
+      chance_text(test.chance),
+      if finding.is_declared { "YES" } else { "no" },
+    ])
+  }
+
+  indented_table(rows, [:left, :left, :right, :right])
+}
+
+fn percent(share: Fraction) -> Text { "{share.times(100).to_fixed(1)}%" }
+
+fn chance_text(chance: Chance) -> Text {
+  if chance.is_exact { return chance.value.to_significant() }
+  "at most {chance.value.to_significant(:ceiling)}"
 }
 
 fn histogram_table(weights: [Fraction]) -> Text {
