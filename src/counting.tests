@@ -25,3 +25,14 @@ test "a count may be too large for an Int" {
   coin: Draw = [-1, 1]
   expect count_ways(List.filled(101, coin)) == Integer.from_int(2).pow(100)
 }
+
+test "draws with unlike steps don't multiply the totals" {
+  // No two of these pairs share a step. Unmerged, they would make 3^24 totals.
+  var draws = List<Draw>()
+  for power in 0..24 {
+    draws.append(List.filled(2, [-(3.pow(power)), 3.pow(power)]))
+  }
+
+  // All the pairs cancel in 2^24 ways, and half of the other ways are above zero.
+  expect count_ways(draws).to_int() == ((1 << 48) + (1 << 24)) / 2
+}
