@@ -11,12 +11,14 @@ type Distribution = Map<Int, Integer>
 data Reach { low: Int, high: Int, step: Int }
 
 // Returns the number of ways to pick one gain from each draw so that they add up to zero or more.
-pub fn count_ways(draws: [Draw]) -> Integer {
+// Gives up, and returns none, if that means keeping more than `max_totals` different totals.
+pub fn count_ways(draws: [Draw], max_totals: Int? = none) -> Integer? {
   var distribution = Distribution()
   distribution[0] = Integer.from_int(1)
   ordered = in_cheap_order(draws)
   for at, draw in ordered {
     distribution = merged(after_draw(distribution, draw), reach_of(ordered[at + 1..]))
+    if max_totals is some(limit) and distribution.size > limit { return none }
   }
 
   var count = Integer.from_int(0)

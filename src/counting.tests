@@ -13,12 +13,12 @@ fn count_by_hand(draws: [Draw], total: Int) -> Int {
 test "the count is the same as trying every way" (rows: List<(Scale, List<Gain>)>) {
   draws: List<Draw> =
     rows.first_items(6).map(((scale, gains)) => { gains.first_items(4).map(gain => scale * gain) })
-  expect count_ways(draws).to_int() == count_by_hand(draws, 0)
+  expect count_ways(draws)?.to_int() == count_by_hand(draws, 0)
 }
 
 test "three dice make 11 or more in half of their 216 ways" {
   die: Draw = [1, 2, 3, 4, 5, 6]
-  expect count_ways([die, die, [-11], die]).to_int() == 108
+  expect count_ways([die, die, [-11], die])?.to_int() == 108
 }
 
 test "a count may be too large for an Int" {
@@ -34,5 +34,11 @@ test "draws with unlike steps don't multiply the totals" {
   }
 
   // All the pairs cancel in 2^24 ways, and half of the other ways are above zero.
-  expect count_ways(draws).to_int() == ((1 << 48) + (1 << 24)) / 2
+  expect count_ways(draws)?.to_int() == ((1 << 48) + (1 << 24)) / 2
+}
+
+test "a count that needs too many totals is given up" {
+  coins: List<Draw> = List.filled(10, [-1, 1])
+  expect count_ways(coins, max_totals: 2) is none
+  expect count_ways(coins, max_totals: 6)?.to_int() == 638
 }

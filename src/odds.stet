@@ -13,16 +13,26 @@ pub data Chance { value: Fraction, is_exact: Bool }
 // number up to 10 divides it, so that the commonest shares don't change.
 const coarse_scale = 2520
 
-// Returns the chance that one gain from each draw adds up to zero or more.
+// An exact count may keep this many more totals than a coarse one could need.
+const spare_totals = 100_000
+
+// Returns the chance that one gain from each draw adds up to zero or more. It's a bound only if the
+// gains have so many unlike denominators that the totals would multiply without end.
 pub fn tail_chance(draws: [Gains]) -> Chance {
-  chance_at_scale(draws, common_denominator(draws) else coarse_scale)
+  if common_denominator(draws) is some(scale) {
+    max_totals = spare_totals + draws.size * coarse_scale
+    if chance_at_scale(draws, scale, max_totals) is some(chance) { return chance }
+  }
+
+  chance_at_scale(draws, coarse_scale) else panic("a count with no limit isn't given up")
 }
 
 // Counts in units of 1 / `scale`. Rounding a gain up can only add to the ways.
-fn chance_at_scale(draws: [Gains], scale: Int) -> Chance {
+fn chance_at_scale(draws: [Gains], scale: Int, max_totals: Int? = none) -> Chance? {
   scaled = draws.map(gains => gains.map(gain => gain.times(scale).rounded(:ceiling)))
+  ways = try counting.count_ways(scaled, max_totals)
   Chance {
-    value: Fraction.of(counting.count_ways(scaled), count_all_ways(draws)),
+    value: Fraction.of(ways, count_all_ways(draws)),
     is_exact: draws.all(gains => gains.all(gain => gain.times(scale).is_whole())),
   }
 }

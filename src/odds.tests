@@ -27,7 +27,8 @@ test "the chance is the same as trying every way" (rows: List<SmallDraw>) {
 
 test "a coarse scale never understates the chance" (rows: List<SmallDraw>, scale: Denominator) {
   draws = draws_of(rows)
-  (chance, exact) = (chance_at_scale(draws, scale), chance_by_hand(draws, Fraction(0)))
+  chance = chance_at_scale(draws, scale) else panic("there's no limit")
+  exact = chance_by_hand(draws, Fraction(0))
   expect exact.is_at_most(chance.value)
   expect chance.value.equals(exact) or not chance.is_exact
 }
@@ -46,4 +47,17 @@ test "denominators too large to combine give a bound" {
 
   chance = tail_chance(draws)
   expect not chance.is_exact and chance.value.equals(Fraction(1, 8))
+}
+
+test "the coarse bound is within 3% of a small exact chance, for four dozen cases" {
+  draws: List<Gains> = List.filled_by(48, index => {
+    ranks = if index % 2 == 0 { 11 } else { 13 }
+    List.filled_by(ranks, rank => Fraction(rank - 6 - index % 3, ranks))
+  })
+
+  exact = tail_chance(draws)
+  bound = chance_at_scale(draws, coarse_scale) else panic("there's no limit")
+  expect exact.is_exact and exact.value.is_at_most(Fraction(1, 100)) and not bound.is_exact
+  expect exact.value.is_at_most(bound.value)
+  expect bound.value.times(100).is_at_most(exact.value.times(103))
 }

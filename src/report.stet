@@ -9,11 +9,20 @@ import ./verdict { AirportVerdict, Finding, Verdict }
 
 const longest_bar = 40
 
+const bound_note = """
+  "at most": the cases have too many different sizes or ties to count exactly. The exact chance is
+  no greater than this, so a fault that was found stands, but a very close one may be missed.
+
+  """
+
 pub fn render(sample: Sample, judged: Verdict) -> Text {
   var sections: List<Text> = [introduction(sample, judged)]
   for airport in judged.airports {
     sections.push(airport_section(airport, sample.forecast_columns.size))
   }
+
+  findings = judged.airports.flat_map(airport => copy airport.findings)
+  if findings.any(finding => not finding.test.chance.is_exact) { sections.push(bound_note) }
 
   sections.join("\n")
 }

@@ -1,0 +1,43 @@
+#!/bin/sh
+# Runs the built program on far more than a few dozen plain cases.
+set -eu
+
+# Writes cases for one airport: NAME CASES FORECASTS MISSING BIAS. Case i lacks i % MISSING
+# forecasts, the winds are light enough to tie often, and the observed one is BIAS knots stronger.
+airport() {
+  awk -v name="$1" -v cases="$2" -v forecasts="$3" -v missing="$4" -v bias="$5" '
+    function draw(n) { seed = seed * 16807 % 2147483647; return seed % n }
+    function wind(mean) { knots = mean + draw(7) + draw(7) - 6; return knots < 0 ? 0 : knots }
+    BEGIN {
+      seed = 12345
+      for (i = 0; i < cases; i++) {
+        mean = draw(10)
+        row = name "," wind(mean + bias)
+        for (f = 0; f < 50; f++) row = row "," (f < forecasts - i % missing ? wind(mean) : "")
+        print row
+      }
+    }'
+}
+
+{
+  echo "airport,observed,$(seq -s, -f 'f%g' 50)"
+  airport FULL 60 50 1 0
+  airport YEAR 365 8 3 0
+  airport RAGGED 48 50 48 2
+} > in
+timeout 50 "$PROGRAM" in > out
+
+expect_line() {
+  grep -q -- "$1" out || { echo "expected '$1' in: $(cat out)"; exit 1; }
+}
+
+expect_line '^FULL: no fault found'
+
+# YEAR's winds happen to lean high by 2.98 standard deviations, or 0.00143 on a normal curve.
+expect_line 'leans high  *54.3%  *50.0%  0.00144  YES'
+
+# Only RAGGED, whose cases all differ in size, may need a bound. Its bias is still found.
+expect_line '^RAGGED: the forecasts look biased low'
+expect_line 'leans high .* at most .* YES'
+expect_line '^"at most": '
+test "$(sed '/^RAGGED/,/too wide/d' out | grep -c ' at most ')" = 0
