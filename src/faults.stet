@@ -12,18 +12,24 @@ pub table Fault | title: Str    | sign: Str {
   too_wide      | "too wide"    | "avoids the extremes"
 }
 
-// `seen` is the cases' mean score, and `expected` is what sound forecasts would average. `chance`
-// is how likely they'd be to score at least as much as was seen.
-pub data Test { fault: Fault, seen: Fraction, expected: Fraction, chance: Chance }
+pub data Test {
+  fault: Fault,
+  seen: Fraction,  // The cases' mean score.
+  expected: Fraction,  // What sound forecasts would average.
+  chance: Chance,  // How likely sound forecasts are to score as much as was seen, or more.
+  smallest_chance: Fraction,  // What `chance` would be if every case had its highest score.
+}
 
 pub fn run_test(fault: Fault, cases: [Case]) -> Test {
   require cases.size >= 1
 
+  draws = cases.map(case => gains(fault, case))
   Test {
     fault,
     seen: fraction.mean(cases.map(case => score(fault, case.place()))),
     expected: fraction.mean(cases.map(case => fraction.mean(possible_scores(fault, case)))),
-    chance: odds.tail_chance(cases.map(case => gains(fault, case))),
+    chance: odds.tail_chance(draws),
+    smallest_chance: odds.smallest_tail(draws),
   }
 }
 

@@ -72,6 +72,17 @@ pub fn mean(fractions: [Fraction]) -> Fraction {
   sum(fractions).divided_by(Fraction(fractions.size))
 }
 
+pub fn highest(fractions: [Fraction]) -> Fraction {
+  require fractions.size >= 1
+
+  var best = 0
+  for at, fraction in fractions {
+    if fractions[best].is_at_most(fraction) { best = at }
+  }
+
+  fractions[best]
+}
+
 pub fn Fraction.is_whole(self) -> Bool {
   division = @numerator.div_rem_floor(@denominator) else panic("a denominator isn't 0")
   division.remainder.is_zero()

@@ -19,7 +19,7 @@ test "a report shows shared ties, missing forecasts and rows that were left out"
     Threshold: 0.05 / 4 tests = 0.0125
     Left out: line 5, BIKF, has no observed wind
 
-    EGLL: no fault found
+    EGLL: too little evidence to test
       3 cases, 1 with missing forecasts
 
       Rank  Weight
@@ -29,10 +29,13 @@ test "a report shows shared ties, missing forecasts and rows that were left out"
          4    1.50  ########################################
 
       Fault        The wind                Seen  Expected  Chance  Found
-      biased low   leans high             66.7%     50.0%  0.219   no
-      biased high  leans low              33.3%     50.0%  0.938   no
-      too narrow   lands at the extremes  77.8%     66.7%  0.500   no
-      too wide     avoids the extremes    22.2%     33.3%  0.875   no
+      biased low   leans high             66.7%     50.0%  0.219   can't tell
+      biased high  leans low              33.3%     50.0%  0.938   can't tell
+      too narrow   lands at the extremes  77.8%     66.7%  0.500   can't tell
+      too wide     avoids the extremes    22.2%     33.3%  0.875   can't tell
+
+    "can't tell": even the most one-sided ranks in these cases would not pass the threshold, so the
+    fault isn't ruled out. That takes more cases, or fewer ties.
 
     """
   with_tool(() => {
@@ -54,6 +57,17 @@ test "faults are declared at the user's threshold" with scenarios {
 
     refused = run_command("--alpha={each("0", "1", "-0.1", "5%", "0.0000000001")}", input: gale)
     expect refused.exit_code == 2 and refused.stdout == "" and refused.stderr.contains("--alpha")
+  })
+}
+
+test "an all-clear says if some faults couldn't have been found" with scenarios {
+  even = "X,1,2,4\nX,3,2,4\nX,5,2,4\n"
+  with_tool(() => {
+    few = run_command("", input: "airport,observed,a,b\n{even.repeat(2)}").stdout
+    expect few.contains("X: no fault found, but 1 of 4 tests can't tell\n")
+
+    enough = run_command("", input: "airport,observed,a,b\n{even.repeat(4)}").stdout
+    expect enough.contains("X: no fault found\n") and not enough.contains("can't tell")
   })
 }
 

@@ -27,6 +27,17 @@ pub fn tail_chance(draws: [Gains]) -> Chance {
   chance_at_scale(draws, coarse_scale) else panic("a count with no limit isn't given up")
 }
 
+// Returns the chance that every draw gives its highest gain, which is the least that a tail can be.
+pub fn smallest_tail(draws: [Gains]) -> Fraction {
+  var ways = Integer.from_int(1)
+  for gains in draws {
+    highest = fraction.highest(gains)
+    ways = ways.mul_int(gains.count(gain => gain.equals(highest)))
+  }
+
+  Fraction.of(ways, count_all_ways(draws))
+}
+
 // Counts in units of 1 / `scale`. Rounding a gain up can only add to the ways.
 fn chance_at_scale(draws: [Gains], scale: Int, max_totals: Int? = none) -> Chance? {
   scaled = draws.map(gains => gains.map(gain => gain.times(scale).rounded(:ceiling)))

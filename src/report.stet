@@ -9,6 +9,12 @@ import ./verdict { AirportVerdict, Finding, Verdict }
 
 const longest_bar = 40
 
+const untestable_note = """
+  "can't tell": even the most one-sided ranks in these cases would not pass the threshold, so the
+  fault isn't ruled out. That takes more cases, or fewer ties.
+
+  """
+
 const bound_note = """
   "at most": the cases have too many different sizes or ties to count exactly. The exact chance is
   no greater than this, so a fault that was found stands, but a very close one may be missed.
@@ -22,6 +28,7 @@ pub fn render(sample: Sample, judged: Verdict) -> Text {
   }
 
   findings = judged.airports.flat_map(airport => copy airport.findings)
+  if findings.any(finding => finding.outcome is :untestable) { sections.push(untestable_note) }
   if findings.any(finding => not finding.test.chance.is_exact) { sections.push(bound_note) }
 
   sections.join("\n")
@@ -51,8 +58,14 @@ fn airport_section(judged: AirportVerdict, forecast_count: Int) -> Text {
 
 fn headline(judged: AirportVerdict) -> Text {
   declared = judged.declared()
-  if declared.is_empty() { return "no fault found" }
-  "the forecasts look {declared.map(fault => fault.title).join(" and ")}"
+  if not declared.is_empty() {
+    return "the forecasts look {declared.map(fault => fault.title).join(" and ")}"
+  }
+
+  untestable = judged.findings.count(finding => finding.outcome is :untestable)
+  if untestable == judged.findings.size { return "too little evidence to test" }
+  if untestable == 0 { return "no fault found" }
+  "no fault found, but {untestable} of {judged.findings.size} tests can't tell"
 }
 
 fn findings_table(findings: [Finding]) -> Text {
@@ -65,7 +78,7 @@ fn findings_table(findings: [Finding]) -> Text {
       percent(test.seen),
       percent(test.expected),
       chance_text(test.chance),
-      if finding.is_declared { "YES" } else { "no" },
+      finding.outcome.word,
     ])
   }
 
@@ -80,11 +93,7 @@ fn chance_text(chance: Chance) -> Text {
 }
 
 fn histogram_table(weights: [Fraction]) -> Text {
-  var highest = Fraction(0)
-  for weight in weights {
-    if highest.is_at_most(weight) { highest = weight }
-  }
-
+  highest = fraction.highest(weights)
   var rows: List<List<Text>> = [["Rank", "Weight"]]
   for bin, weight in weights {
     length = weight.times(longest_bar).divided_by(highest).rounded()

@@ -16,7 +16,13 @@ pub data Verdict {
 }
 
 pub data AirportVerdict { airport: Airport, findings: List<Finding> }
-pub data Finding { test: Test, is_declared: Bool }
+pub data Finding { test: Test, outcome: Outcome }
+
+pub table Outcome | word: Str {
+  declared        | "YES"
+  not_found       | "no"
+  untestable      | "can't tell"
+}
 
 pub fn judge(airports: [Airport], alpha: Alpha) -> Verdict {
   require airports.size >= 1
@@ -35,12 +41,17 @@ pub fn judge(airports: [Airport], alpha: Alpha) -> Verdict {
 fn judge_airport(airport: Airport, threshold: Fraction) -> AirportVerdict {
   findings = Fault.all.map(fault => {
     test = faults.run_test(fault, airport.cases)
-    Finding { test, is_declared: test.chance.value.is_at_most(threshold) }
+    Finding { test, outcome: outcome_of(test, threshold) }
   })
 
   AirportVerdict { airport, findings }
 }
 
+fn outcome_of(test: Test, threshold: Fraction) -> Outcome {
+  if test.chance.value.is_at_most(threshold) { return :declared }
+  if test.smallest_chance.is_at_most(threshold) { :not_found } else { :untestable }
+}
+
 pub fn AirportVerdict.declared(self) -> List<Fault> {
-  @findings.filter(finding => finding.is_declared).map(finding => finding.test.fault)
+  @findings.filter(finding => finding.outcome is :declared).map(finding => finding.test.fault)
 }

@@ -69,3 +69,19 @@ test "sound forecasts are accused no more often than the user allowed" (
 
   expect accused * 100 <= percent * samples.size
 }
+
+test "a test can't tell just when no reshuffling would declare its fault" (
+  first: SmallCase,
+  others: List<SmallCase>,
+  percent: Percent,
+) {
+  threshold = Fraction(percent, 100)
+  cases = ([first] + others.first_items(2)).map(small => faults.case_of(small, 3))
+  for fault in Fault.all {
+    can_declare = reshuffled(cases).any(sample => {
+      outcome_of(faults.run_test(fault, sample), threshold) is :declared
+    })
+
+    expect (outcome_of(faults.run_test(fault, cases), threshold) is :untestable) == not can_declare
+  }
+}
