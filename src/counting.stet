@@ -1,45 +1,116 @@
 // Counts the ways that independent draws can add up to zero or more.
 import big { Integer }
 
+part proofs/counting
+
 // The gains that one draw can give, which are equally likely. A gain may be listed more than once.
 pub type Draw = List<Int>
 
 // A chance distribution: the number of ways to reach each total.
 type Distribution = Map<Int, Integer>
 
+data Repeat { gain: Int, count: Int }
+
 // What some draws can add up to. Each total is a multiple of `step`, from `low` to `high`.
 data Reach { low: Int, high: Int, step: Int }
+
+// The number of ways to pick one gain from each draw that take `total` to zero or more.
+pub spec fn ways_from(draws: [Draw], total: Int) -> Int {
+  decreases draws.size
+
+  if draws.size == 0 {
+    return if total >= 0 { 1 } else { 0 }
+  }
+
+  draws[0].sum(gain => ways_from(draws[1..], total + gain))
+}
 
 // Returns the number of ways to pick one gain from each draw so that they add up to zero or more.
 // Gives up, and returns none, if that means keeping more than `max_totals` different totals.
 pub fn count_ways(draws: [Draw], max_totals: Int? = none) -> Integer? {
+  claim if result is some(count) { count.value() == ways_from(draws, 0) }
+  claim if max_totals is none { result is not none }
+
   var distribution = Distribution()
   distribution[0] = Integer.from_int(1)
   ordered = in_cheap_order(draws)
+  proof order_is_ignored(draws, ordered, 0)
   for at, draw in ordered {
-    distribution = merged(after_draw(distribution, draw), reach_of(ordered[at + 1..]))
+    invariant ways_left(distribution.entry_list(), ordered[at..]) == ways_from(draws, 0)
+
+    rest = ordered[at + 1..]
+    prove ordered[at..] == [draw] + rest
+    distribution = merged(after_draw(distribution, draw, proof_only(rest)), rest)
     if max_totals is some(limit) and distribution.size > limit { return none }
   }
 
   var count = Integer.from_int(0)
   for total, ways in distribution {
+    invariant count.value() + ways_left(_rest.entry_list(), []) == ways_from(draws, 0)
+
     if total >= 0 { count = count.add(ways) }
   }
 
   count
 }
 
-fn after_draw(before: Distribution, draw: Draw) -> Distribution {
+fn after_draw(before: Distribution, draw: Draw, rest: ProofOnly<List<Draw>>) -> Distribution {
+  claim ways_left(result.entry_list(), rest) == ways_left(before.entry_list(), [draw] + rest)
+
   var after = Distribution()
-  gains = draw.sorted()
-  for run in gains.chunks_by(gain => gain) {
-    for total, ways in before { add_ways(edit after, total + run[0], ways.mul_int(run.size)) }
+  repeats = count_repeats(draw, rest)
+  for total, ways in before {
+    invariant ways_left(after.entry_list(), rest) + ways_left(_rest.entry_list(), [draw] + rest)
+      == ways_left(before.entry_list(), [draw] + rest)
+
+    spec earlier = ways_left(after.entry_list(), rest)
+    for at, repeat in repeats {
+      invariant ways_left(after.entry_list(), rest)
+        == earlier + ways.value() * repeated_ways(repeats[..at], rest, total)
+
+      add_ways(edit after, total + repeat.gain, ways.mul_int(repeat.count), rest)
+    }
+
+    prove repeated_ways(repeats, rest, total) == ways_from([draw] + rest, total)
+    prove ways_left(after.entry_list(), rest)
+      == earlier + ways.value() * ways_from([draw] + rest, total)
   }
 
   after
 }
 
-fn add_ways(edit distribution: Distribution, total: Int, take ways: Integer) {
+// Equal gains are handled together, since most of a case's values tie or score alike.
+fn count_repeats(draw: Draw, rest: ProofOnly<List<Draw>>) -> List<Repeat> {
+  claim every total: Int {
+    repeated_ways(result, rest, total) == ways_from([draw] + rest, total)
+  }
+
+  var repeats = List<Repeat>()
+  for at, gain in draw {
+    invariant every total: Int {
+      repeated_ways(repeats, rest, total) == draw[..at].sum(each => ways_from(rest, total + each))
+    }
+
+    if repeats.find_where(repeat => repeat.gain == gain) is some(found) {
+      repeats[found].count += 1
+    } else {
+      repeats.push(Repeat { gain, count: 1 })
+    }
+  }
+
+  repeats
+}
+
+fn add_ways(
+  edit distribution: Distribution,
+  total: Int,
+  take ways: Integer,
+  rest: ProofOnly<List<Draw>>,
+) {
+  claim ways_left(distribution.entry_list(), rest)
+    == ways_left((old distribution).entry_list(), rest)
+      + (old ways).value() * ways_from(rest, total)
+
   if edit distribution.get(total) is some(known) {
     known = known.add(ways)
   } else {
@@ -48,34 +119,68 @@ fn add_ways(edit distribution: Distribution, total: Int, take ways: Integer) {
 }
 
 // Merges the totals that the remaining draws can't tell apart, and drops those that can't get back
-// to zero. That leaves the count as it was, and without it a few dozen draws could make billions of
-// totals.
-fn merged(distribution: Distribution, rest: Reach) -> Distribution {
+// to zero. Without this, a few dozen draws could make billions of totals.
+fn merged(distribution: Distribution, rest: [Draw]) -> Distribution {
+  claim ways_left(result.entry_list(), rest) == ways_left(distribution.entry_list(), rest)
+
+  reach = reach_of(rest)
   var kept = Distribution()
   for total, ways in distribution {
-    if total + rest.high < 0 { continue }
-    capped = min(total, -rest.low)
-    add_ways(edit kept, capped - capped.floor_mod(max(rest.step, 1)), ways)
+    invariant ways_left(kept.entry_list(), rest) + ways_left(_rest.entry_list(), rest)
+      == ways_left(distribution.entry_list(), rest)
+
+    if total + reach.high < 0 {
+      proof too_far_behind(rest, total)
+      continue
+    }
+
+    capped = min(total, -reach.low)
+    proof safely_ahead(rest, total, capped)
+    excess = capped.floor_mod(reach.step)
+    proof within_a_step(rest, reach.step, capped - excess, excess)
+    add_ways(edit kept, capped - excess, ways, proof_only(rest))
   }
 
   kept
 }
 
 fn reach_of(draws: [Draw]) -> Reach {
-  var reach = Reach { low: 0, high: 0, step: 0 }
-  for draw in draws {
-    reach.low += draw.min() else 0
-    reach.high += draw.max() else 0
-    reach.step = reach.step.gcd(step_of(draw))
+  claim result.low == draws.sum(lowest) and result.high == draws.sum(highest)
+  claim result.step >= 1 and every draw in draws { divides_all(result.step, draw) }
+
+  var step = 0
+  for at, draw in draws {
+    invariant step >= 0 and every earlier in draws[..at] { divides_all(step, earlier) }
+
+    own = step_of(draw)
+    next = step.gcd(own)
+    prove every earlier in draws[..at] { divides_all(next, earlier) } by {
+      divisor_divides_all(next, step, earlier)
+    }
+
+    proof divisor_divides_all(next, own, draw)
+    step = next
   }
 
-  reach
+  Reach { low: draws.sum(lowest), high: draws.sum(highest), step: max(step, 1) }
 }
+
+fn lowest(draw: Draw) -> Int { draw.min() else 0 }
+fn highest(draw: Draw) -> Int { draw.max() else 0 }
 
 // Returns the largest number that divides every gain, or 0 if they're all 0.
 fn step_of(draw: Draw) -> Int {
+  claim result >= 0 and divides_all(result, draw)
+
   var step = 0
-  for gain in draw { step = step.gcd(gain) }
+  for at, gain in draw {
+    invariant step >= 0 and divides_all(step, draw[..at])
+
+    next = step.gcd(gain)
+    proof divisor_divides_all(next, step, draw[..at])
+    step = next
+  }
+
   step
 }
 
@@ -83,6 +188,8 @@ fn step_of(draw: Draw) -> Int {
 // more totals merge. Working from the back, it chooses the group that costs the least step for each
 // of its draws. Draws are sorted within a group, so that the order they came in doesn't matter.
 fn in_cheap_order(draws: [Draw]) -> List<Draw> {
+  claim is_permutation(result, draws)
+
   var waiting = Map<Int, Int>()
   sorted = draws.sorted()
   for draw in sorted { waiting.increment(step_of(draw)) }
