@@ -84,6 +84,8 @@ pub fn highest(fractions: [Fraction]) -> Fraction {
 }
 
 pub fn Fraction.is_whole(self) -> Bool {
+  claim if result { @top().ceil_div(@bottom()) * @bottom() == @top() }
+
   division = @numerator.div_rem_floor(@denominator) else panic("a denominator isn't 0")
   division.remainder.is_zero()
 }
@@ -96,6 +98,8 @@ pub fn Fraction.lowest_denominator(self) -> Integer {
 
 // The fraction has to be within an Int's range.
 pub fn Fraction.rounded(self, rounding: Round = :half_up) -> Int {
+  claim if rounding is :ceiling { result == @top().ceil_div(@bottom()) }
+
   whole = @numerator.div_rounded(@denominator, rounding) else panic("a denominator isn't 0")
   whole.to_int() else panic("only small fractions are rounded")
 }

@@ -3,6 +3,8 @@ import big { Integer }
 import ./counting
 import ./fraction { Fraction }
 
+part proofs/odds
+
 // The gains that one draw can give, which are equally likely. Each is between -1 and 1.
 pub type Gains = List<Fraction> where it.size >= 1
 
@@ -16,9 +18,39 @@ const coarse_scale = 2520
 // An exact count may keep this many more totals than a coarse one could need.
 const spare_totals = 100_000
 
+// The number of ways to pick one gain from each draw.
+pub spec fn all_ways(draws: [Gains]) -> Int {
+  claim result >= 1
+
+  last = draws.last() else return 1
+  all_ways(draws[..draws.size - 1]) * last.size
+}
+
+// How many of those take a total of `top` / `bottom` to zero or more.
+pub spec fn tail_ways(draws: [Gains], top: Int, bottom: Int) -> Int {
+  decreases draws.size
+
+  if draws.size == 0 {
+    return if top >= 0 { 1 } else { 0 }
+  }
+
+  draws[0].sum(gain => {
+    tail_ways(draws[1..], top * gain.bottom() + gain.top() * bottom, bottom * gain.bottom())
+  })
+}
+
+// A chance is never understated, and one that says it's exact is.
+pub spec fn is_tail_of(chance: Chance, draws: [Gains]) -> Bool {
+  chance.value.bottom() == all_ways(draws)
+    and chance.value.top() >= tail_ways(draws, 0, 1)
+    and (chance.value.top() == tail_ways(draws, 0, 1) or not chance.is_exact)
+}
+
 // Returns the chance that one gain from each draw adds up to zero or more. It's a bound only if the
 // gains have so many unlike denominators that the totals would multiply without end.
 pub fn tail_chance(draws: [Gains]) -> Chance {
+  claim is_tail_of(result, draws)
+
   if common_denominator(draws) is some(scale) {
     max_totals = spare_totals + draws.size * coarse_scale
     if chance_at_scale(draws, scale, max_totals) is some(chance) { return chance }
@@ -40,17 +72,37 @@ pub fn smallest_tail(draws: [Gains]) -> Fraction {
 
 // Counts in units of 1 / `scale`. Rounding a gain up can only add to the ways.
 fn chance_at_scale(draws: [Gains], scale: Int, max_totals: Int? = none) -> Chance? {
-  scaled = draws.map(gains => gains.map(gain => gain.times(scale).rounded(:ceiling)))
+  require scale >= 1
+  claim if result is some(chance) { is_tail_of(chance, draws) }
+
+  scaled = draws.map(gains => gains_in_units(gains, scale))
   ways = try counting.count_ways(scaled, max_totals)
-  Chance {
-    value: Fraction.of(ways, count_all_ways(draws)),
-    is_exact: draws.all(gains => gains.all(gain => gain.times(scale).is_whole())),
+  is_exact = draws.all(gains => gains.all(gain => gain.times(scale).is_whole()))
+  prove is_scaled(scaled, draws, scale)
+  proof rounding_up_adds_ways(draws, scaled, scale, 0, 1, 0)
+  prove if is_exact { ways.value() == tail_ways(draws, 0, 1) } by {
+    whole_units_keep_ways(draws, scaled, scale, 0, 1, 0)
   }
+
+  Chance { value: Fraction.of(ways, count_all_ways(draws)), is_exact }
+}
+
+fn gains_in_units(gains: Gains, scale: Int) -> counting.Draw {
+  claim result == gains.map(gain => units(gain, scale))
+
+  gains.map(gain => gain.times(scale).rounded(:ceiling))
 }
 
 fn count_all_ways(draws: [Gains]) -> Integer {
+  claim result.value() == all_ways(draws)
+
   var count = Integer.from_int(1)
-  for gains in draws { count = count.mul_int(gains.size) }
+  for at, gains in draws {
+    invariant count.value() == all_ways(draws[..at])
+
+    count = count.mul_int(gains.size)
+  }
+
   count
 }
 

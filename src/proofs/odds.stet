@@ -1,0 +1,91 @@
+// Why counting in whole units gives the exact tail, or more than it if gains were rounded up.
+part of odds
+
+spec fn units(gain: Fraction, scale: Int) -> Int { (gain.top() * scale).ceil_div(gain.bottom()) }
+
+spec fn is_scaled(scaled: [counting.Draw], draws: [Gains], scale: Int) -> Bool {
+  scaled.size == draws.size
+    and every at, gains in draws { scaled[at] == gains.map(gain => units(gain, scale)) }
+}
+
+// If a / b is at most x units, and c / d at most y units, their sum is at most x + y units.
+proof fn bounds_add(a: Int, b: Int, x: Int, c: Int, d: Int, y: Int, scale: Int) {
+  require b > 0, d > 0, a * scale <= x * b, c * scale <= y * d
+  claim (a * d + c * b) * scale <= (x + y) * (b * d)
+  claim if a * scale == x * b and c * scale == y * d {
+    (a * d + c * b) * scale == (x + y) * (b * d)
+  }
+
+  mul_monotonic(a * scale, x * b, d)
+  mul_monotonic(c * scale, y * d, b)
+}
+
+proof fn rounding_up_adds_ways(
+  draws: [Gains],
+  scaled: [counting.Draw],
+  scale: Int,
+  top: Int,
+  bottom: Int,
+  total: Int,
+) {
+  require scale >= 1, bottom >= 1, is_scaled(scaled, draws, scale), top * scale <= total * bottom
+  claim tail_ways(draws, top, bottom) <= counting.ways_from(scaled, total)
+  decreases draws.size
+
+  if draws.size > 0 {
+    prove every gain in draws[0] {
+      tail_ways(draws[1..], top * gain.bottom() + gain.top() * bottom, bottom * gain.bottom())
+        <= counting.ways_from(scaled[1..], total + units(gain, scale))
+    } by {
+      bounds_add(top, bottom, total, gain.top(), gain.bottom(), units(gain, scale), scale)
+      rounding_up_adds_ways(
+        draws[1..],
+        scaled[1..],
+        scale,
+        top * gain.bottom() + gain.top() * bottom,
+        bottom * gain.bottom(),
+        total + units(gain, scale),
+      )
+    }
+
+    prove counting.ways_from(scaled, total)
+      == draws[0].sum(gain => counting.ways_from(scaled[1..], total + units(gain, scale)))
+  }
+}
+
+proof fn whole_units_keep_ways(
+  draws: [Gains],
+  scaled: [counting.Draw],
+  scale: Int,
+  top: Int,
+  bottom: Int,
+  total: Int,
+) {
+  require scale >= 1, bottom >= 1, is_scaled(scaled, draws, scale), top * scale == total * bottom
+  require every gains in draws {
+    every gain in gains { units(gain, scale) * gain.bottom() == gain.top() * scale }
+  }
+
+  claim tail_ways(draws, top, bottom) == counting.ways_from(scaled, total)
+  decreases draws.size
+
+  if draws.size > 0 {
+    prove every gain in draws[0] {
+      tail_ways(draws[1..], top * gain.bottom() + gain.top() * bottom, bottom * gain.bottom())
+        == counting.ways_from(scaled[1..], total + units(gain, scale))
+    } by {
+      bounds_add(top, bottom, total, gain.top(), gain.bottom(), units(gain, scale), scale)
+      whole_units_keep_ways(
+        draws[1..],
+        scaled[1..],
+        scale,
+        top * gain.bottom() + gain.top() * bottom,
+        bottom * gain.bottom(),
+        total + units(gain, scale),
+      )
+    }
+
+    prove counting.ways_from(scaled, total)
+      == draws[0].sum(gain => counting.ways_from(scaled[1..], total + units(gain, scale)))
+  }
+}
