@@ -25,6 +25,11 @@ pub fn Case.place(self) -> Place {
 pub fn Case.possible_places(self) -> List<Place> {
   claim result.size == @forecasts.size + 1
   claim result.has(@place())
+  claim every at, value in @values() {
+    result[at].ranks == result.size
+      and result[at].below == @values().count(other => other < value)
+      and result[at].tied == @values().count(other => other == value)
+  }
 
   values = @values()
   values.map(value => place_of(value, values))

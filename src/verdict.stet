@@ -2,6 +2,7 @@
 import ./faults { Fault, Test }
 import ./fraction { Fraction }
 import ./input { Airport }
+import ./odds
 
 // The chance that the user accepts of any false alarm in the whole report.
 pub type Alpha = Decimal(9) where 0 < it < 1, "has to be between 0 and 1"
@@ -24,8 +25,29 @@ pub table Outcome | word: Str {
   untestable      | "can't tell"
 }
 
+// Whether the finding is right for a threshold of `top` / `bottom`: a declared fault's exact chance
+// passes it, and a fault whose chance passes it is declared, unless that chance is only a bound.
+spec fn is_sound(finding: Finding, draws: [odds.Gains], top: Int, bottom: Int) -> Bool {
+  passes = odds.tail_ways(draws, 0, 1) * bottom <= top * odds.all_ways(draws)
+  if finding.outcome is :declared { passes } else { not (passes and finding.test.chance.is_exact) }
+}
+
 pub fn judge(airports: [Airport], alpha: Alpha) -> Verdict {
   require airports.size >= 1
+  claim result.airports.size == airports.size
+  claim every at, judged in result.airports {
+    judged.airport == airports[at]
+      and judged.findings.size == 4
+      and every index, finding in judged.findings {
+        finding.test.fault == Fault.all[index]
+          and is_sound(
+            finding,
+            faults.draws_for(finding.test.fault, judged.airport.cases),
+            alpha.units,
+            1_000_000_000 * 4 * airports.size,
+          )
+      }
+  }
 
   // Bonferroni's adjustment holds even though an airport's tests depend on each other.
   test_count = airports.size * Fault.all.size
@@ -39,12 +61,23 @@ pub fn judge(airports: [Airport], alpha: Alpha) -> Verdict {
 }
 
 fn judge_airport(airport: Airport, threshold: Fraction) -> AirportVerdict {
-  findings = Fault.all.map(fault => {
-    test = faults.run_test(fault, airport.cases)
-    Finding { test, outcome: outcome_of(test, threshold) }
-  })
+  AirportVerdict {
+    airport,
+    findings: Fault.all.map(fault => finding_for(fault, airport, threshold)),
+  }
+}
 
-  AirportVerdict { airport, findings }
+fn finding_for(fault: Fault, airport: Airport, threshold: Fraction) -> Finding {
+  claim result.test.fault == fault
+  claim is_sound(
+    result,
+    faults.draws_for(fault, airport.cases),
+    threshold.top(),
+    threshold.bottom(),
+  )
+
+  test = faults.run_test(fault, airport.cases)
+  Finding { test, outcome: outcome_of(test, threshold) }
 }
 
 fn outcome_of(test: Test, threshold: Fraction) -> Outcome {

@@ -89,3 +89,23 @@ proof fn whole_units_keep_ways(
       == draws[0].sum(gain => counting.ways_from(scaled[1..], total + units(gain, scale)))
   }
 }
+
+// If each draw ends with a gain of zero, picking those is one way to reach the tail.
+pub proof fn tail_is_not_empty(draws: [Gains], top: Int, bottom: Int) {
+  require bottom >= 1, every gains in draws { gains[gains.size - 1].top() == 0 }
+  claim tail_ways(draws, top, bottom) >= if top >= 0 { 1 } else { 0 }
+  decreases draws.size
+
+  if draws.size > 0 {
+    prove every gain in draws[0] {
+      tail_ways(draws[1..], top * gain.bottom() + gain.top() * bottom, bottom * gain.bottom())
+        >= if top >= 0 and gain.top() == 0 { 1 } else { 0 }
+    } by {
+      tail_is_not_empty(
+        draws[1..],
+        top * gain.bottom() + gain.top() * bottom,
+        bottom * gain.bottom(),
+      )
+    }
+  }
+}
