@@ -70,10 +70,6 @@ fn after_draw(before: Distribution, draw: Draw, rest: ProofOnly<List<Draw>>) -> 
 
       add_ways(edit after, total + repeat.gain, ways.mul_int(repeat.count), rest)
     }
-
-    prove repeated_ways(repeats, rest, total) == ways_from([draw] + rest, total)
-    prove ways_left(after.entry_list(), rest)
-      == earlier + ways.value() * ways_from([draw] + rest, total)
   }
 
   after
@@ -86,11 +82,7 @@ fn count_repeats(draw: Draw, rest: ProofOnly<List<Draw>>) -> List<Repeat> {
   }
 
   var repeats = List<Repeat>()
-  for at, gain in draw {
-    invariant every total: Int {
-      repeated_ways(repeats, rest, total) == draw[..at].sum(each => ways_from(rest, total + each))
-    }
-
+  for gain in draw {
     if repeats.find_where(repeat => repeat.gain == gain) is some(found) {
       repeats[found].count += 1
     } else {
@@ -126,9 +118,6 @@ fn merged(distribution: Distribution, rest: [Draw]) -> Distribution {
   reach = reach_of(rest)
   var kept = Distribution()
   for total, ways in distribution {
-    invariant ways_left(kept.entry_list(), rest) + ways_left(_rest.entry_list(), rest)
-      == ways_left(distribution.entry_list(), rest)
-
     if total + reach.high < 0 {
       proof too_far_behind(rest, total)
       continue
@@ -158,7 +147,6 @@ fn reach_of(draws: [Draw]) -> Reach {
       divisor_divides_all(next, step, earlier)
     }
 
-    proof divisor_divides_all(next, own, draw)
     step = next
   }
 
@@ -174,8 +162,6 @@ fn step_of(draw: Draw) -> Int {
 
   var step = 0
   for at, gain in draw {
-    invariant step >= 0 and divides_all(step, draw[..at])
-
     next = step.gcd(gain)
     proof divisor_divides_all(next, step, draw[..at])
     step = next

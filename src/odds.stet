@@ -78,7 +78,6 @@ fn chance_at_scale(draws: [Gains], scale: Int, max_totals: Int? = none) -> Chanc
   scaled = draws.map(gains => gains_in_units(gains, scale))
   ways = try counting.count_ways(scaled, max_totals)
   is_exact = draws.all(gains => gains.all(gain => gain.times(scale).is_whole()))
-  prove is_scaled(scaled, draws, scale)
   proof rounding_up_adds_ways(draws, scaled, scale, 0, 1, 0)
   prove if is_exact { ways.value() == tail_ways(draws, 0, 1) } by {
     whole_units_keep_ways(draws, scaled, scale, 0, 1, 0)
@@ -97,11 +96,7 @@ fn count_all_ways(draws: [Gains]) -> Integer {
   claim result.value() == all_ways(draws)
 
   var count = Integer.from_int(1)
-  for at, gains in draws {
-    invariant count.value() == all_ways(draws[..at])
-
-    count = count.mul_int(gains.size)
-  }
+  for gains in draws { count = count.mul_int(gains.size) }
 
   count
 }

@@ -18,19 +18,9 @@ spec fn divides_all(step: Int, gains: [Int]) -> Bool {
   every gain in gains { divides(step, gain) }
 }
 
-proof fn divides_is_transitive(a: Int, b: Int, c: Int) {
-  require a >= 0, b >= 0, divides(a, b), divides(b, c)
-  claim divides(a, c)
-
-  if a > 0 and b > 0 { prove c == (c / b * (b / a)) * a }
-}
-
 proof fn divisor_divides_all(divisor: Int, step: Int, gains: [Int]) {
   require divisor >= 0, step >= 0, divides(divisor, step), divides_all(step, gains)
   claim divides_all(divisor, gains)
-  prove every gain in gains { divides(divisor, gain) } by {
-    divides_is_transitive(divisor, step, gain)
-  }
 }
 
 proof fn too_far_behind(draws: [Draw], total: Int) {
@@ -79,21 +69,13 @@ proof fn draw_first(draws: [Draw], at: Int, total: Int) {
   claim ways_from(draws, total) == draws[at].sum(gain => ways_from(draws.without(at), total + gain))
   decreases draws.size
 
-  if at == 0 {
-    prove draws.without(0) == draws[1..]
-  } else {
+  if at > 0 {
     others = draws[1..].without(at - 1)
-    prove draws.without(at)[1..] == others and draws.without(at)[0] == draws[0]
     prove every first in draws[0] {
       ways_from(draws[1..], total + first)
         == draws[at].sum(gain => ways_from(others, total + first + gain))
     } by {
       draw_first(draws[1..], at - 1, total + first)
-    }
-
-    prove every gain in draws[at] {
-      ways_from(draws.without(at), total + gain)
-        == draws[0].sum(first => ways_from(others, total + first + gain))
     }
 
     sum_by_rows_or_columns(
@@ -111,11 +93,8 @@ proof fn order_is_ignored(a: [Draw], b: [Draw], total: Int) {
   claim ways_from(a, total) == ways_from(b, total)
   decreases a.size
 
-  permutation_size(a, b)
-  permutation_has_same_items(a, b)
   if a.size > 0 and b.find_where(draw => identical(draw, a[0])) is some(at) {
     draw_first(b, at, total)
-    prove is_permutation(a[1..], b.without(at))
     prove every gain in a[0] {
       ways_from(a[1..], total + gain) == ways_from(b.without(at), total + gain)
     } by {

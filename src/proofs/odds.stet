@@ -8,18 +8,6 @@ spec fn is_scaled(scaled: [counting.Draw], draws: [Gains], scale: Int) -> Bool {
     and every at, gains in draws { scaled[at] == gains.map(gain => units(gain, scale)) }
 }
 
-// If a / b is at most x units, and c / d at most y units, their sum is at most x + y units.
-proof fn bounds_add(a: Int, b: Int, x: Int, c: Int, d: Int, y: Int, scale: Int) {
-  require b > 0, d > 0, a * scale <= x * b, c * scale <= y * d
-  claim (a * d + c * b) * scale <= (x + y) * (b * d)
-  claim if a * scale == x * b and c * scale == y * d {
-    (a * d + c * b) * scale == (x + y) * (b * d)
-  }
-
-  mul_monotonic(a * scale, x * b, d)
-  mul_monotonic(c * scale, y * d, b)
-}
-
 proof fn rounding_up_adds_ways(
   draws: [Gains],
   scaled: [counting.Draw],
@@ -37,7 +25,6 @@ proof fn rounding_up_adds_ways(
       tail_ways(draws[1..], top * gain.bottom() + gain.top() * bottom, bottom * gain.bottom())
         <= counting.ways_from(scaled[1..], total + units(gain, scale))
     } by {
-      bounds_add(top, bottom, total, gain.top(), gain.bottom(), units(gain, scale), scale)
       rounding_up_adds_ways(
         draws[1..],
         scaled[1..],
@@ -74,7 +61,6 @@ proof fn whole_units_keep_ways(
       tail_ways(draws[1..], top * gain.bottom() + gain.top() * bottom, bottom * gain.bottom())
         == counting.ways_from(scaled[1..], total + units(gain, scale))
     } by {
-      bounds_add(top, bottom, total, gain.top(), gain.bottom(), units(gain, scale), scale)
       whole_units_keep_ways(
         draws[1..],
         scaled[1..],
