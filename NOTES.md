@@ -4,6 +4,7 @@
 - **What measures leaning and extremes?** The spec names them but gives no formulas. Leaning is the wind's mean position among each case's own ranks. Extremes is the weight that falls on each case's lowest and highest rank.
 - **Which adjustment, and which threshold?** Bonferroni's, over four tests for each airport that has a case, from 0.05 unless the user gives another. A chance that equals the threshold passes it.
 - **Should a bias hide "too narrow"?** A strong bias also puts the wind at an extreme. Both faults are reported, since each passed its own test.
+- **What if the exact count is out of reach?** Large sets of forecasts with many different gaps or ties can make astronomically many totals. The program then reports a marked upper bound and doesn't refuse. Rule 4 still holds, but a fault very near the threshold may be missed.
 
 ## Rules that must always hold
 1. Each case weighs exactly one, shared equally among the ranks that the wind ties for.
@@ -12,3 +13,13 @@
 4. No fault is declared unless its exact chance passes the threshold, adjusted for every test in the report.
 5. Sound forecasts are accused no more often than the user allowed, however many airports there are.
 6. No row is dropped or misread silently.
+
+## Other rules
+- Airports are reported in alphabetical order, in capitals, and `egll` is the same as `EGLL`. Column names and missing marks ignore case too, and spaces around a cell are dropped.
+- A mistake anywhere in the file stops the run, with its line and no report. That includes a negative or fractional wind, a blank airport, a row of the wrong length, and a column with no name or a repeated one.
+- A wind has no upper limit, so a code such as 999 is read as knots and not as missing.
+- Rows that repeat each other are separate cases.
+- An airport whose rows were all left out gets no tests, and doesn't tighten the threshold. If that's every airport, the run fails.
+- A test that can't tell still counts toward the threshold.
+- Chances are printed to three significant digits, and a bound is rounded up. Verdicts use the unrounded fractions.
+- `--alpha` is above 0 and below 1, with at most nine decimal places.
