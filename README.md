@@ -49,7 +49,7 @@ This is one of the example's three airports:
 
 With some twenty forecasts or more, cases of many different sizes or ties can make too many totals to count. Such a chance is shown as `at most`. That's a true upper bound, usually within a few percent, so a fault that's found still stands.
 
-Four dozen cases take under two seconds, even with 50 forecasts, and a year of 8 forecasts about half a second. A year of 50 forecasts, with many missing, takes minutes and a gigabyte or more.
+Four dozen cases take under two seconds, even with 50 forecasts, and a year of 8 forecasts about half a second. A year of 50 forecasts, with many missing, is slow: one such run was stopped after 100 seconds, at a gigabyte of memory.
 
 ## What's proved
 These hold for every input on which the calculation finishes.
