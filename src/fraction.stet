@@ -99,6 +99,9 @@ pub fn Fraction.lowest_denominator(self) -> Integer {
 // The fraction has to be within an Int's range.
 pub fn Fraction.rounded(self, rounding: Round = :half_up) -> Int {
   claim if rounding is :ceiling { result == @top().ceil_div(@bottom()) }
+  claim if rounding is :half_up and @top() >= 0 {
+    -@bottom() < 2 * (result * @bottom() - @top()) <= @bottom()
+  }
 
   whole = @numerator.div_rounded(@denominator, rounding) else panic("a denominator isn't 0")
   whole.to_int() else panic("only small fractions are rounded")
@@ -113,23 +116,42 @@ pub fn Fraction.to_fixed(self, places: Int) -> Text {
   "{units / scale}.{(units % scale).zero_pad(places)}"
 }
 
-// Writes a fraction above 0 and up to 1 with three significant digits, as 0.0123 or 1.23e-7.
-pub fn Fraction.to_significant(self, rounding: Round = :half_up) -> Text {
-  require @numerator.sign() > 0, @is_at_most(Fraction(1))
+// A number with three significant digits, which is `digits` / 10^`places`.
+pub data Significant { digits: Int, places: Int } where 100 <= digits <= 999 and places >= 2
 
-  var scaled = @times(100), exponent = 0
+// How far the number is above `exact`, in units of its last digit over `exact.bottom()`.
+pub spec fn Significant.excess_over(self, exact: Fraction) -> Int {
+  @digits * exact.bottom() - exact.top() * pow10(@places)
+}
+
+// Rounds a fraction above 0 and up to 1 to three significant digits.
+pub fn Fraction.to_significant(self, rounding: Round = :half_up) -> Significant {
+  require @numerator.sign() > 0, @is_at_most(Fraction(1))
+  claim if rounding is :ceiling { 0 <= result.excess_over(self) < @bottom() }
+  claim if rounding is :half_up { -@bottom() < 2 * result.excess_over(self) <= @bottom() }
+
+  var scaled = @times(100), places = 2
   while not Fraction(100).is_at_most(scaled) {
+    invariant places >= 2 and scaled.top() == @top() * pow10(places)
+    invariant scaled.bottom() == @bottom() and scaled.top() < 1000 * @bottom()
+    invariant places > 2 or scaled.top() <= 100 * @bottom()
+
     scaled = scaled.times(10)
-    exponent -= 1
+    places += 1
   }
 
-  var digits = scaled.rounded(rounding)
-  if digits == 1000 { (digits, exponent) = (100, exponent + 1) }
+  digits = scaled.rounded(rounding)
+  if digits == 1000 { return Significant { digits: 100, places: places - 1 } }
+  Significant { digits, places }
+}
 
-  mantissa = "{digits / 100}.{(digits % 100).zero_pad(2)}"
+// Writes the number as 0.0123 or 1.23e-7.
+pub fn Significant.text(self) -> Text {
+  exponent = 2 - @places
+  mantissa = "{@digits / 100}.{(@digits % 100).zero_pad(2)}"
   match exponent {
     0 => mantissa
-    -4..=-1 => "0.{"0".repeat(-exponent - 1)}{digits}"
+    -4..=-1 => "0.{"0".repeat(-exponent - 1)}{@digits}"
     else => "{mantissa}e{exponent}"
   }
 }

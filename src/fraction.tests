@@ -12,12 +12,20 @@ test "decimals are rounded to the nearest" {
 }
 
 test "a chance keeps three significant digits" {
-  expect Fraction(1).to_significant() == "1.00"
-  expect Fraction(9996, 10_000).to_significant() == "1.00"
-  expect Fraction(996, 10_000).to_significant() == "0.0996"
-  expect Fraction(1, 3).to_significant(:ceiling) == "0.334"
-  expect Fraction(1, 10_000).to_significant() == "0.000100"
-  expect Fraction(2, 30_000).to_significant() == "6.67e-5"
-  expect Fraction.of(Integer.from_int(1), Integer.from_int(10).pow(400)).to_significant()
+  expect Fraction(1).to_significant().text() == "1.00"
+  expect Fraction(9996, 10_000).to_significant().text() == "1.00"
+  expect Fraction(996, 10_000).to_significant().text() == "0.0996"
+  expect Fraction(1, 3).to_significant(:ceiling).text() == "0.334"
+  expect Fraction(1, 10_000).to_significant().text() == "0.000100"
+  expect Fraction(2, 30_000).to_significant().text() == "6.67e-5"
+  expect Fraction.of(Integer.from_int(1), Integer.from_int(10).pow(400)).to_significant().text()
     == "1.00e-400"
+}
+
+test "three significant digits read back as the number that they stand for" {
+  for places in 2..=12 {
+    for digits in 100..=999 {
+      expect Significant { digits, places }.text().to_float() == F64(digits) / F64(10.pow(places))
+    }
+  }
 }

@@ -1,7 +1,7 @@
 // Lays out the report for a terminal.
 import printf
 import unicode
-import ./fraction { Fraction }
+import ./fraction { Fraction, Significant }
 import ./input { Sample }
 import ./odds { Chance }
 import ./ranks
@@ -36,8 +36,9 @@ pub fn render(sample: Sample, judged: Verdict) -> Text {
 
 fn introduction(sample: Sample, judged: Verdict) -> Text {
   alpha = judged.alpha.text().without_trailing_zeros()
+  threshold = judged.threshold.to_significant().text()
   var text = "Forecasts: {printf.replace_control_chars(sample.forecast_columns.join(", "))}\n"
-  text.add("Threshold: {alpha} / {judged.test_count} tests = {judged.threshold.to_significant()}\n")
+  text.add("Threshold: {alpha} / {judged.test_count} tests = {threshold}\n")
   for row in sample.left_out {
     airport = printf.replace_control_chars(row.airport)
     text.add("Left out: line {row.line}, {airport}, has {row.gap.description}\n")
@@ -88,8 +89,18 @@ fn findings_table(findings: [Finding]) -> Text {
 fn percent(share: Fraction) -> Text { "{share.times(100).to_fixed(1)}%" }
 
 fn chance_text(chance: Chance) -> Text {
-  if chance.is_exact { return chance.value.to_significant() }
-  "at most {chance.value.to_significant(:ceiling)}"
+  number = rounded_chance(chance).text()
+  if chance.is_exact { number } else { "at most {number}" }
+}
+
+fn rounded_chance(chance: Chance) -> Significant {
+  spec bottom = chance.value.bottom()
+  claim if chance.is_exact { -bottom < 2 * result.excess_over(chance.value) <= bottom }
+
+  // What's printed after "at most" is never below the bound.
+  claim if not chance.is_exact { 0 <= result.excess_over(chance.value) < bottom }
+
+  chance.value.to_significant(if chance.is_exact { :half_up } else { :ceiling })
 }
 
 fn histogram_table(weights: [Fraction]) -> Text {

@@ -1,0 +1,26 @@
+import ./input { Airport }
+import ./ranks { Case }
+
+test chance_text {
+  Chance { value: Fraction(1, 3), is_exact: true }           => "0.333"
+  Chance { value: Fraction(2, 3), is_exact: true }           => "0.667"
+  Chance { value: Fraction(1, 3), is_exact: false }          => "at most 0.334"
+  Chance { value: Fraction(1, 8), is_exact: false }          => "at most 0.125"
+  Chance { value: Fraction(9991, 100_000), is_exact: false } => "at most 0.100"
+  Chance { value: Fraction(1, 3_000_000), is_exact: false }  => "at most 3.34e-7"
+}
+
+test "a bound is marked in its own row, rounded up and explained" {
+  airports: List<Airport> = [
+    Airport { name: "X", cases: List.filled(7, Case { observed: 9, forecasts: [5] }) },
+  ]
+  sample = Sample { forecast_columns: ["a"], airports, left_out: [] }
+  var judged = verdict.judge(airports, 0.05)
+  exact = render(sample, judged)
+  expect exact.contains("  0.00781  YES\n") and not exact.contains("at most")
+
+  judged.airports[0].findings[0].test.chance.is_exact = false
+  bounded = render(sample, judged)
+  expect bounded.contains("  at most 0.00782  YES\n") and bounded.count("  at most ") == 1
+  expect bounded.ends_with(bound_note)
+}
