@@ -1,5 +1,6 @@
 // Exact fractions of any size.
 import big { Integer }
+import ./ratio { Ratio }
 
 // A Fraction isn't kept in lowest terms, so compare by `equals` and not by `==`.
 pub type Fraction { pub readonly numerator: Integer, pub readonly denominator: Integer }
@@ -7,6 +8,11 @@ pub type Fraction { pub readonly numerator: Integer, pub readonly denominator: I
 
 pub spec fn Fraction.top(self) -> Int { @numerator.value() }
 pub spec fn Fraction.bottom(self) -> Int { @denominator.value() }
+pub spec fn Fraction.ratio(self) -> Ratio { Ratio { top: @top(), bottom: @bottom() } }
+
+pub spec fn total(fractions: [Fraction]) -> Ratio {
+  ratio.total(fractions.map(fraction => fraction.ratio()))
+}
 
 pub fn Fraction.new(numerator: Int, denominator: Int = 1) -> Fraction {
   require denominator > 0

@@ -1,10 +1,19 @@
 // Where an observed wind stands among its forecasts.
 import ./fraction { Fraction }
+import ./ratio { Ratio }
+
+part proofs/ranks
 
 pub type Knots = Int where it >= 0
 
 // One observed wind, with the forecasts that were made for it. Missing ones aren't listed.
 pub data Case { observed: Knots, forecasts: List<Knots> } where forecasts.size >= 1
+
+// Claims describe a case by these, and not by the code that places its wind.
+pub spec fn Case.winds(self) -> [Knots] { @forecasts + [@observed] }
+pub spec fn Case.ranks(self) -> Int { @forecasts.size + 1 }
+pub spec fn Case.below(self, wind: Int) -> Int { @winds().count(other => other < wind) }
+pub spec fn Case.tied(self, wind: Int) -> Int { @winds().count(other => other == wind) }
 
 // A run of tied ranks. Of a case's `ranks` values, `below` are lower, and `tied` are equal. That
 // includes the value itself, so `tied` is 1 if nothing ties with it.
@@ -47,6 +56,11 @@ fn place_of(value: Knots, values: [Knots]) -> Place {
   }
 }
 
+// How much of a run of tied ranks lies in a bin, on a scale of `ranks * bins`.
+spec fn overlap(below: Int, tied: Int, ranks: Int, bin: Int, bins: Int) -> Int {
+  max(min((below + tied) * bins, (bin + 1) * ranks) - max(below * bins, bin * ranks), 0)
+}
+
 // The number of parts that `parts_in_bin` divides a case into.
 fn Place.parts(self, bins: Int) -> Int { @tied * bins }
 
@@ -54,11 +68,11 @@ fn Place.parts(self, bins: Int) -> Int { @tied * bins }
 // own ranks are stretched to span the bins, so that cases of any size can share a histogram.
 fn Place.parts_in_bin(self, bin: Int, bins: Int) -> Int {
   require 0 <= bin < bins
-  claim result >= 0
+  claim result >= 0 and result == overlap(@below, @tied, @ranks, bin, bins)
 
   // With a bin for each rank, the tied ranks get equal shares and the others get nothing.
   claim if bins == @ranks {
-    result * @tied == if @below <= bin < @below + @tied { @parts(bins) } else { 0 }
+    result * @tied == if @below <= bin < @below + @tied { @tied * bins } else { 0 }
   }
 
   start = max(@below * bins, bin * @ranks)
@@ -70,10 +84,10 @@ fn Place.parts_in_bin(self, bin: Int, bins: Int) -> Int {
 fn Place.spread(self, bins: Int) -> List<Int> {
   require bins >= 1
   claim result.size == bins
-  claim every bin, parts in result { parts == @parts_in_bin(bin, bins) }
+  claim every bin, parts in result { parts == overlap(@below, @tied, @ranks, bin, bins) }
 
   // Each case weighs exactly one, however many values tie and however many are missing.
-  claim result.sum() == @parts(bins)
+  claim result.sum() == @tied * bins
 
   var spread = List<Int>()
   for bin in 0..bins {
@@ -85,19 +99,96 @@ fn Place.spread(self, bins: Int) -> List<Int> {
   spread
 }
 
+// How much of a case belongs in one of `bins` equal bins.
+pub spec fn Case.share(self, bin: Int, bins: Int) -> Ratio {
+  require bins >= 1
+
+  (below, tied) = (@below(@observed), @tied(@observed))
+  Ratio { top: overlap(below, tied, @ranks(), bin, bins), bottom: tied * bins }
+}
+
+// With a bin for each rank, the tied ranks get equal shares and the others get nothing.
+pub proof fn tied_ranks_share_equally(case: Case, rank: Int) {
+  spec below = case.below(case.observed)
+  spec tied = case.tied(case.observed)
+  claim case.share(rank, case.ranks())
+    .equals(Ratio { top: if below <= rank < below + tied { 1 } else { 0 }, bottom: tied })
+}
+
 // Returns the weight on each rank, from the lowest, with as many ranks as the fullest case has.
 pub fn histogram(cases: [Case]) -> List<Fraction> {
-  places = cases.map(case => case.place())
-  bins = places.map(place => place.ranks).max() else return []
+  claim every case in cases { case.ranks() <= result.size }
+  claim result.size == 0 or any case in cases { case.ranks() == result.size }
+  claim every bin, weight in result {
+    weight.ratio().equals(ratio.total(cases.map(case => case.share(bin, result.size))))
+  }
+
+  // No weight is lost or made up.
+  claim fraction.total(result).equals(ratio.whole(cases.size))
+
+  bins = cases.map(case => case.place().ranks).max() else return []
 
   var weights = List.filled(bins, Fraction(0))
-  for place in places {
-    for bin, parts in place.spread(bins) {
-      if parts > 0 {
-        weights[bin] = weights[bin].add(Fraction(parts, place.parts(bins)))
-      }
+  proof ratio.zeros_total_zero(weights.map(weight => weight.ratio()))
+  for at, case in cases {
+    invariant weights.size == bins and fraction.total(weights).equals(ratio.whole(at))
+    invariant every bin, weight in weights {
+      weight.ratio().equals(ratio.total(cases[..at].map(done => done.share(bin, bins))))
+    }
+
+    spec before = weights
+    shares = case.shares(bins)
+    add_shares(edit weights, shares)
+    proof adds_one(weights, before, shares, at)
+    prove every bin, weight in weights {
+      weight.ratio().equals(ratio.total(cases[..at + 1].map(done => done.share(bin, bins))))
+    } by {
+      earlier = ratio.total(cases[..at].map(done => done.share(bin, bins)))
+      share = case.share(bin, bins)
+      ratio.plus_keeps_equal(before[bin].ratio(), earlier, share, share)
+      ratio.equals_is_transitive(
+        weight.ratio(),
+        before[bin].ratio().plus(share),
+        earlier.plus(share),
+      )
     }
   }
 
   weights
+}
+
+// Returns the case's weight in each bin.
+fn Case.shares(self, bins: Int) -> List<Fraction> {
+  require bins >= 1
+  claim result.size == bins
+  claim every bin, share in result { share.ratio() == @share(bin, bins) }
+
+  // Each case weighs exactly one, however many values tie and however many are missing.
+  claim fraction.total(result).equals(ratio.whole(1))
+
+  place = @place()
+  prove place.below == @below(@observed) and place.tied == @tied(@observed)
+  (spread, all_parts) = (place.spread(bins), place.parts(bins))
+  shares = spread.map(parts => Fraction(parts, all_parts))
+  proof ratio.total_of_parts(shares.map(share => share.ratio()), spread, all_parts)
+  shares
+}
+
+fn add_shares(edit weights: List<Fraction>, shares: [Fraction]) {
+  require weights.size == shares.size
+  claim weights.size == shares.size
+  claim every bin, weight in weights {
+    weight.ratio().equals((old weights)[bin].ratio().plus(shares[bin].ratio()))
+  }
+
+  for bin, share in shares {
+    invariant weights.size == shares.size
+    invariant every at in 0..bin {
+      weights[at].ratio().equals((old weights)[at].ratio().plus(shares[at].ratio()))
+    }
+
+    invariant every at in bin..weights.size { weights[at] == (old weights)[at] }
+
+    if not share.numerator.is_zero() { weights[bin] = weights[bin].add(share) }
+  }
 }

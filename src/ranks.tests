@@ -50,3 +50,11 @@ test "a histogram weighs exactly as much as its cases" (
   total = fraction.sum(histogram(cases))
   expect total.equals(Fraction(cases.size))
 }
+
+test "a histogram adds up tied and stretched cases, whichever is the fullest" {
+  tied = Case { observed: 6, forecasts: [8, 6, 6] }
+  short = Case { observed: 4, forecasts: [3] }
+  weights = histogram(each([tied, short], [short, tied]))
+  expect weights.size == 4
+  for bin, sixths in [2, 2, 5, 3] { expect weights[bin].equals(Fraction(sixths, 6)) }
+}
