@@ -2,6 +2,10 @@
 import ./fraction { Fraction }
 import ./odds { Chance, Gains }
 import ./ranks { Case, Place }
+import ./ratio { Ratio }
+import ./tails
+
+part proofs/faults
 
 // A fault is named for the forecasts, and its sign is what the wind does. So forecasts that are too
 // weak are biased low, and the wind then leans high.
@@ -20,18 +24,50 @@ pub data Test {
   smallest_chance: Fraction,  // What `chance` would be if every case had its highest score.
 }
 
+// What a case would score if `wind` were its observed one: the mean score of the ranks it ties for.
+spec fn wind_score(fault: Fault, case: Case, wind: Int) -> Ratio {
+  tied = max(case.tied(wind), 1)  // Any of the case's own winds ties with itself.
+  Ratio {
+    top: tied_score(fault, case.below(wind), tied, case.ranks()),
+    bottom: tied * 2 * case.ranks(),
+  }
+}
+
+spec fn wind_scores(fault: Fault, case: Case) -> List<Ratio> {
+  case.winds().map(wind => wind_score(fault, case, wind))
+}
+
+// The cases' total score, for each way of choosing which of each one's values was observed.
+pub spec fn possible_totals(fault: Fault, cases: [Case]) -> [Ratio] {
+  tails.totals(cases.map(case => wind_scores(fault, case)))
+}
+
+pub spec fn seen_total(fault: Fault, cases: [Case]) -> Ratio {
+  ratio.total(cases.map(case => wind_score(fault, case, case.observed)))
+}
+
 pub fn run_test(fault: Fault, cases: [Case]) -> Test {
   require cases.size >= 1
-  claim result.fault == fault and odds.is_tail_of(result.chance, draws_for(fault, cases))
+  claim result.fault == fault
+
+  // The chance is the share of all the ways that score as much as was seen. A bound is no smaller.
+  spec totals = possible_totals(fault, cases)
+  spec exact_ways = tails.reaching(totals, seen_total(fault, cases))
+  claim result.chance.value.bottom() == totals.size and result.chance.value.top() >= exact_ways
+  claim if result.chance.is_exact { result.chance.value.top() == exact_ways }
 
   // What really happened is never called impossible.
   claim result.chance.value.top() >= 1
 
   draws = draws_for(fault, cases)
+  spec rows = cases.map(case => wind_scores(fault, case))
+  spec seen = cases.map(case => wind_score(fault, case, case.observed))
+  proof gains_count_scores(draws, rows, seen, ratio.whole(0), seen_total(fault, cases))
+  proof ways_are_totals(draws, rows)
   proof odds.tail_is_not_empty(draws, 0, 1)
   Test {
     fault,
-    seen: fraction.mean(cases.map(case => score(fault, case.place()))),
+    seen: fraction.mean(cases.map(case => observed_score(fault, case))),
     expected: fraction.mean(cases.map(case => fraction.mean(possible_scores(fault, case)))),
     chance: odds.tail_chance(draws),
     smallest_chance: odds.smallest_tail(draws),
@@ -70,11 +106,17 @@ proof fn tied_score_formula(fault: Fault, below: Int, tied: Int, ranks: Int) {
   if tied > 1 { tied_score_formula(fault, below, tied - 1, ranks) }
 }
 
+spec fn place_score(fault: Fault, place: Place) -> Ratio {
+  Ratio {
+    top: tied_score(fault, place.below, place.tied, place.ranks),
+    bottom: place.tied * 2 * place.ranks,
+  }
+}
+
 // Returns how strongly a wind in this place points to the fault, from 0 to 1. Tied ranks share the
 // case, so this is the mean of what each of them would score alone.
 fn score(fault: Fault, place: Place) -> Fraction {
-  claim result.top() * place.tied * 2 * place.ranks
-    == tied_score(fault, place.below, place.tied, place.ranks) * result.bottom()
+  claim result.ratio().equals(place_score(fault, place))
   claim 0 <= result.top() <= result.bottom()
 
   proof tied_score_formula(fault, place.below, place.tied, place.ranks)
@@ -88,22 +130,58 @@ fn score(fault: Fault, place: Place) -> Fraction {
   }
 }
 
+fn observed_score(fault: Fault, case: Case) -> Fraction {
+  claim result.ratio().equals(wind_score(fault, case, case.observed))
+
+  place = case.place()
+  prove place.below == case.below(case.observed) and place.tied == case.tied(case.observed)
+  score(fault, place)
+}
+
 fn possible_scores(fault: Fault, case: Case) -> List<Fraction> {
-  case.possible_places().map(place => score(fault, place))
+  claim result.size == case.ranks()
+  claim every at, wind in case.winds() { result[at].ratio().equals(wind_score(fault, case, wind)) }
+
+  places = case.possible_places()
+  prove every at, wind in case.winds() {
+    places[at].below == case.below(wind)
+      and places[at].tied == case.tied(wind)
+      and places[at].ranks == case.ranks()
+  }
+
+  scores = places.map(place => score(fault, place))
+  prove every at, place in places { scores[at].ratio().equals(place_score(fault, place)) }
+  scores
 }
 
 // Returns a draw for each case. The scores are as high as those seen if the gains reach zero.
-pub fn draws_for(fault: Fault, cases: [Case]) -> List<Gains> {
-  cases.map(case => gains(fault, case))
-}
+fn draws_for(fault: Fault, cases: [Case]) -> List<Gains> { cases.map(case => gains(fault, case)) }
 
 // Returns how much more than the observed wind each of the case's values would have scored.
 fn gains(fault: Fault, case: Case) -> Gains {
   claim result.size == case.forecasts.size + 1
+  claim every at, wind in case.winds() {
+    result[at].ratio()
+      .equals(wind_score(fault, case, wind).minus(wind_score(fault, case, case.observed)))
+  }
 
   // The last of the values is the observed wind.
   claim result[case.forecasts.size].top() == 0
 
-  observed = score(fault, case.place())
-  possible_scores(fault, case).map(possible => possible.subtract(observed))
+  observed = observed_score(fault, case)
+  scores = possible_scores(fault, case)
+  prove every at, wind in case.winds() {
+    scores[at].ratio()
+      .minus(observed.ratio())
+      .equals(wind_score(fault, case, wind).minus(wind_score(fault, case, case.observed)))
+  } by {
+    ratio.minus_keeps_equal(
+      scores[at].ratio(),
+      wind_score(fault, case, wind),
+      observed.ratio(),
+      wind_score(fault, case, case.observed),
+    )
+  }
+
+  scores.map(possible => possible.subtract(observed))
 }

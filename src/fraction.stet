@@ -38,7 +38,11 @@ pub fn Fraction.add(self, other: Fraction) -> Fraction {
   }
 }
 
-pub fn Fraction.subtract(self, other: Fraction) -> Fraction { @add(other.times(-1)) }
+pub fn Fraction.subtract(self, other: Fraction) -> Fraction {
+  claim result.ratio() == @ratio().minus(other.ratio())
+
+  @add(other.times(-1))
+}
 
 pub fn Fraction.times(self, factor: Int) -> Fraction {
   claim result.top() == @top() * factor and result.bottom() == @bottom()

@@ -10,7 +10,15 @@ pub spec fn Ratio.plus(self, other: Ratio) -> Ratio {
   Ratio { top: @top * other.bottom + other.top * @bottom, bottom: @bottom * other.bottom }
 }
 
+pub spec fn Ratio.minus(self, other: Ratio) -> Ratio {
+  Ratio { top: @top * other.bottom - other.top * @bottom, bottom: @bottom * other.bottom }
+}
+
 pub spec fn Ratio.equals(self, other: Ratio) -> Bool { @top * other.bottom == other.top * @bottom }
+
+pub spec fn Ratio.is_at_most(self, other: Ratio) -> Bool {
+  @top * other.bottom <= other.top * @bottom
+}
 
 pub spec fn total(ratios: [Ratio]) -> Ratio {
   last = ratios.last() else return whole(0)
@@ -27,8 +35,33 @@ pub proof fn plus_keeps_equal(a: Ratio, b: Ratio, c: Ratio, d: Ratio) {
   claim a.plus(c).equals(b.plus(d))
 }
 
+pub proof fn minus_keeps_equal(a: Ratio, b: Ratio, c: Ratio, d: Ratio) {
+  require a.equals(b), c.equals(d)
+  claim a.minus(c).equals(b.minus(d))
+}
+
+pub proof fn minus_moves_across(a: Ratio, b: Ratio, c: Ratio) {
+  claim a.is_at_most(b.plus(c)) == a.minus(b).is_at_most(c)
+}
+
+proof fn plus_is_associative(a: Ratio, b: Ratio, c: Ratio) {
+  claim a.plus(b).plus(c) == a.plus(b.plus(c))
+}
+
 proof fn plus_regroups(a: Ratio, b: Ratio, c: Ratio, d: Ratio) {
   claim a.plus(b).plus(c.plus(d)) == a.plus(c).plus(b.plus(d))
+}
+
+pub proof fn total_from_the_front(ratios: [Ratio]) {
+  require ratios.size >= 1
+  claim total(ratios) == ratios[0].plus(total(ratios[1..]))
+  decreases ratios.size
+
+  if ratios.size > 1 {
+    last = ratios.size - 1
+    total_from_the_front(ratios[..last])
+    plus_is_associative(ratios[0], total(ratios[1..last]), ratios[last])
+  }
 }
 
 pub proof fn total_of_parts(ratios: [Ratio], parts: [Int], bottom: Int) {

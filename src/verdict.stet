@@ -2,7 +2,9 @@
 import ./faults { Fault, Test }
 import ./fraction { Fraction }
 import ./input { Airport }
-import ./odds
+import ./ranks { Case }
+import ./ratio { Ratio }
+import ./tails
 
 // The chance that the user accepts of any false alarm in the whole report.
 pub type Alpha = Decimal(9) where 0 < it < 1, "has to be between 0 and 1"
@@ -25,11 +27,21 @@ pub table Outcome | word: Str {
   untestable      | "can't tell"
 }
 
-// Whether the finding is right for a threshold of `top` / `bottom`: a declared fault's exact chance
-// passes it, and a fault whose chance passes it is declared, unless that chance is only a bound.
-spec fn is_sound(finding: Finding, draws: [odds.Gains], top: Int, bottom: Int) -> Bool {
-  passes = odds.tail_ways(draws, 0, 1) * bottom <= top * odds.all_ways(draws)
-  if finding.outcome is :declared { passes } else { not (passes and finding.test.chance.is_exact) }
+// Whether the chance of a total as high as `total` is at most the threshold.
+spec fn passes(totals: [Ratio], total: Ratio, threshold: Ratio) -> Bool {
+  tails.reaching(totals, total) * threshold.bottom <= threshold.top * totals.size
+}
+
+// Whether the finding is right for these winds: a declared fault's exact chance passes the
+// threshold, and a fault whose chance passes it is declared, unless that chance is only a bound.
+spec fn is_sound(finding: Finding, cases: [Case], threshold: Ratio) -> Bool {
+  totals = faults.possible_totals(finding.test.fault, cases)
+  seen_passes = passes(totals, faults.seen_total(finding.test.fault, cases), threshold)
+  if finding.outcome is :declared {
+    seen_passes
+  } else {
+    not (seen_passes and finding.test.chance.is_exact)
+  }
 }
 
 pub fn judge(airports: [Airport], alpha: Alpha) -> Verdict {
@@ -39,13 +51,10 @@ pub fn judge(airports: [Airport], alpha: Alpha) -> Verdict {
     judged.airport == airports[at]
       and judged.findings.size == 4
       and every index, finding in judged.findings {
-        finding.test.fault == Fault.all[index]
-          and is_sound(
-            finding,
-            faults.draws_for(finding.test.fault, judged.airport.cases),
-            alpha.units,
-            1_000_000_000 * 4 * airports.size,
-          )
+        finding.test.fault == Fault.all[index] and is_sound(finding, judged.airport.cases, Ratio {
+          top: alpha.units,
+          bottom: 1_000_000_000 * 4 * airports.size,
+        })
       }
   }
 
@@ -69,12 +78,7 @@ fn judge_airport(airport: Airport, threshold: Fraction) -> AirportVerdict {
 
 fn finding_for(fault: Fault, airport: Airport, threshold: Fraction) -> Finding {
   claim result.test.fault == fault
-  claim is_sound(
-    result,
-    faults.draws_for(fault, airport.cases),
-    threshold.top(),
-    threshold.bottom(),
-  )
+  claim is_sound(result, airport.cases, threshold.ratio())
 
   test = faults.run_test(fault, airport.cases)
   Finding { test, outcome: outcome_of(test, threshold) }

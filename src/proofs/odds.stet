@@ -95,3 +95,11 @@ pub proof fn tail_is_not_empty(draws: [Gains], top: Int, bottom: Int) {
     }
   }
 }
+
+pub proof fn all_ways_from_the_front(draws: [Gains]) {
+  require draws.size >= 1
+  claim all_ways(draws) == draws[0].size * all_ways(draws[1..])
+  decreases draws.size
+
+  if draws.size > 1 { all_ways_from_the_front(draws[..draws.size - 1]) }
+}

@@ -1,0 +1,91 @@
+// Why a tail of gains is the tail of the winds' scores.
+part of faults
+
+// Whether each gain is a value's score less the score that was seen.
+spec fn is_shifted(gains: [Fraction], row: [Ratio], seen: Ratio) -> Bool {
+  gains.size == row.size and every at, gain in gains { gain.ratio().equals(row[at].minus(seen)) }
+}
+
+spec fn are_shifted(draws: [Gains], rows: [List<Ratio>], seen: [Ratio]) -> Bool {
+  draws.size == rows.size
+    and draws.size == seen.size
+    and every at, gains in draws { is_shifted(gains, rows[at], seen[at]) }
+}
+
+spec fn tail_from(draws: [Gains], lead: Ratio) -> Int {
+  odds.tail_ways(draws, lead.top, lead.bottom)
+}
+
+proof fn sums_in_step<A: Exact, B: Exact>(a: [A], f: fn(A) -> Int, b: [B], g: fn(B) -> Int) {
+  require a.size == b.size, every at in 0..a.size { f(a[at]) == g(b[at]) }
+  claim a.sum(f) == b.sum(g)
+  decreases a.size
+
+  if a.size > 0 { sums_in_step(a[1..], f, b[1..], g) }
+}
+
+proof fn lead_moves(
+  lead: Ratio,
+  target: Ratio,
+  gain: Ratio,
+  score: Ratio,
+  seen: Ratio,
+  rest: Ratio,
+) {
+  require target.equals(seen.plus(rest).minus(lead)), gain.equals(score.minus(seen))
+  claim target.minus(score).equals(rest.minus(lead.plus(gain)))
+}
+
+// Gains that start from `lead` reach zero just when the scores come within `lead` of those seen.
+proof fn gains_count_scores(
+  draws: [Gains],
+  rows: [List<Ratio>],
+  seen: [Ratio],
+  lead: Ratio,
+  target: Ratio,
+) {
+  require are_shifted(draws, rows, seen), target.equals(ratio.total(seen).minus(lead))
+  claim tail_from(draws, lead) == tails.reaching(tails.totals(rows), target)
+  decreases draws.size
+
+  if draws.size > 0 {
+    tails.first_row_first(rows, target)
+    ratio.total_from_the_front(seen)
+    (rest, rest_totals) = (draws[1..], tails.totals(rows[1..]))
+    prove every at, gain in draws[0] {
+      tail_from(rest, lead.plus(gain.ratio()))
+        == tails.reaching(rest_totals, target.minus(rows[0][at]))
+    } by {
+      lead_moves(lead, target, gain.ratio(), rows[0][at], seen[0], ratio.total(seen[1..]))
+      gains_count_scores(
+        rest,
+        rows[1..],
+        seen[1..],
+        lead.plus(gain.ratio()),
+        target.minus(rows[0][at]),
+      )
+    }
+
+    prove tail_from(draws, lead) == draws[0].sum(gain => tail_from(rest, lead.plus(gain.ratio())))
+    prove tails.reaching(tails.totals(rows), target)
+      == rows[0].sum(score => tails.reaching(rest_totals, target.minus(score)))
+    sums_in_step(
+      draws[0],
+      gain => tail_from(rest, lead.plus(gain.ratio())),
+      rows[0],
+      score => tails.reaching(rest_totals, target.minus(score)),
+    )
+  }
+}
+
+proof fn ways_are_totals(draws: [Gains], rows: [List<Ratio>]) {
+  require draws.size == rows.size, every at, gains in draws { gains.size == rows[at].size }
+  claim odds.all_ways(draws) == tails.totals(rows).size
+  decreases draws.size
+
+  if draws.size > 0 {
+    ways_are_totals(draws[1..], rows[1..])
+    tails.first_row_first(rows, ratio.whole(0))
+    odds.all_ways_from_the_front(draws)
+  }
+}
