@@ -55,6 +55,9 @@ pub fn run_test(fault: Fault, cases: [Case]) -> Test {
   spec exact_ways = tails.reaching(totals, seen_total(fault, cases))
   claim result.chance.value.bottom() == totals.size and result.chance.value.top() >= exact_ways
   claim if result.chance.is_exact { result.chance.value.top() == exact_ways }
+  claim result.smallest_chance.bottom() == totals.size
+  claim result.smallest_chance.top() <= exact_ways
+  claim tails.is_smallest_tail(result.smallest_chance.top(), totals)
 
   // What really happened is never called impossible.
   claim result.chance.value.top() >= 1
@@ -64,6 +67,8 @@ pub fn run_test(fault: Fault, cases: [Case]) -> Test {
   spec seen = cases.map(case => wind_score(fault, case, case.observed))
   proof gains_count_scores(draws, rows, seen, ratio.whole(0), seen_total(fault, cases))
   proof ways_are_totals(draws, rows)
+  proof shift_keeps_best_ways(draws, rows, seen)
+  proof tails.best_ways_are_smallest_tail(rows, seen_total(fault, cases))
   proof odds.tail_is_not_empty(draws, 0, 1)
   Test {
     fault,

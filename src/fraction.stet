@@ -10,9 +10,11 @@ pub spec fn Fraction.top(self) -> Int { @numerator.value() }
 pub spec fn Fraction.bottom(self) -> Int { @denominator.value() }
 pub spec fn Fraction.ratio(self) -> Ratio { Ratio { top: @top(), bottom: @bottom() } }
 
-pub spec fn total(fractions: [Fraction]) -> Ratio {
-  ratio.total(fractions.map(fraction => fraction.ratio()))
+pub spec fn ratios(fractions: [Fraction]) -> List<Ratio> {
+  fractions.map(fraction => fraction.ratio())
 }
+
+pub spec fn total(fractions: [Fraction]) -> Ratio { ratio.total(ratios(fractions)) }
 
 pub fn Fraction.new(numerator: Int, denominator: Int = 1) -> Fraction {
   require denominator > 0
@@ -67,6 +69,8 @@ pub fn Fraction.is_at_most(self, other: Fraction) -> Bool {
 }
 
 pub fn Fraction.equals(self, other: Fraction) -> Bool {
+  claim result == @ratio().equals(other.ratio())
+
   @is_at_most(other) and other.is_at_most(self)
 }
 
@@ -84,9 +88,28 @@ pub fn mean(fractions: [Fraction]) -> Fraction {
 
 pub fn highest(fractions: [Fraction]) -> Fraction {
   require fractions.size >= 1
+  claim ratios(fractions).has(result.ratio())
+    and ratio.is_highest(result.ratio(), ratios(fractions))
 
   var best = 0
   for at, fraction in fractions {
+    invariant 0 <= best < fractions.size
+    invariant every earlier in 0..at {
+      fractions[earlier].ratio().is_at_most(fractions[best].ratio())
+    }
+
+    prove every earlier in 0..at {
+      if fractions[best].ratio().is_at_most(fraction.ratio()) {
+        fractions[earlier].ratio().is_at_most(fraction.ratio())
+      }
+    } by {
+      ratio.order_is_transitive(
+        fractions[earlier].ratio(),
+        fractions[best].ratio(),
+        fraction.ratio(),
+      )
+    }
+
     if fractions[best].is_at_most(fraction) { best = at }
   }
 

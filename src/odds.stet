@@ -2,6 +2,8 @@
 import big { Integer }
 import ./counting
 import ./fraction { Fraction }
+import ./ratio
+import ./tails
 
 part proofs/odds
 
@@ -61,13 +63,27 @@ pub fn tail_chance(draws: [Gains]) -> Chance {
 
 // Returns the chance that every draw gives its highest gain, which is the least that a tail can be.
 pub fn smallest_tail(draws: [Gains]) -> Fraction {
+  claim result.top() == tails.best_ways(draws.map(gains => fraction.ratios(gains)))
+  claim result.bottom() == all_ways(draws)
+
+  spec rows = draws.map(gains => fraction.ratios(gains))
   var ways = Integer.from_int(1)
-  for gains in draws {
-    highest = fraction.highest(gains)
-    ways = ways.mul_int(gains.count(gain => gain.equals(highest)))
+  for at, gains in draws {
+    invariant ways.value() == tails.best_ways(rows[..at])
+
+    proof tails.best_ways_from_the_back(rows[..at + 1])
+    ways = ways.mul_int(count_highest(gains))
   }
 
   Fraction.of(ways, count_all_ways(draws))
+}
+
+fn count_highest(gains: Gains) -> Int {
+  claim result == ratio.count_highest(fraction.ratios(gains))
+
+  highest = fraction.highest(gains)
+  proof ratio.count_highest_is(fraction.ratios(gains), highest.ratio())
+  gains.count(gain => gain.equals(highest))
 }
 
 // Counts in units of 1 / `scale`. Rounding a gain up can only add to the ways.

@@ -16,3 +16,18 @@ pub spec fn totals(rows: [List<Ratio>]) -> [Ratio] {
 pub spec fn reaching(all_totals: [Ratio], target: Ratio) -> Int {
   all_totals.count(total => target.is_at_most(total))
 }
+
+// Whether `ways` is the least that any of the totals has for a tail.
+pub spec fn is_smallest_tail(ways: Int, all_totals: [Ratio]) -> Bool {
+  (every total in all_totals { ways <= reaching(all_totals, total) })
+    and any total in all_totals { ways == reaching(all_totals, total) }
+}
+
+// The number of ways to pick a highest score from every row.
+pub spec fn best_ways(rows: [List<Ratio>]) -> Int {
+  claim result >= 0
+  decreases rows.size
+
+  if rows.size == 0 { return 1 }
+  ratio.count_highest(rows[0]) * best_ways(rows[1..])
+}

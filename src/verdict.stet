@@ -32,15 +32,17 @@ spec fn passes(totals: [Ratio], total: Ratio, threshold: Ratio) -> Bool {
   tails.reaching(totals, total) * threshold.bottom <= threshold.top * totals.size
 }
 
-// Whether the finding is right for these winds: a declared fault's exact chance passes the
+// Whether the finding is right for these winds. A declared fault's exact chance passes the
 // threshold, and a fault whose chance passes it is declared, unless that chance is only a bound.
+// A test can't tell just when no choice of observed winds would have passed.
 spec fn is_sound(finding: Finding, cases: [Case], threshold: Ratio) -> Bool {
   totals = faults.possible_totals(finding.test.fault, cases)
   seen_passes = passes(totals, faults.seen_total(finding.test.fault, cases), threshold)
-  if finding.outcome is :declared {
-    seen_passes
-  } else {
-    not (seen_passes and finding.test.chance.is_exact)
+  could_pass = any total in totals { passes(totals, total, threshold) }
+  match finding.outcome {
+    :declared => seen_passes
+    :not_found => could_pass and not (seen_passes and finding.test.chance.is_exact)
+    :untestable => not could_pass and not seen_passes
   }
 }
 
@@ -81,7 +83,15 @@ fn finding_for(fault: Fault, airport: Airport, threshold: Fraction) -> Finding {
   claim is_sound(result, airport.cases, threshold.ratio())
 
   test = faults.run_test(fault, airport.cases)
+  spec totals = faults.possible_totals(fault, airport.cases)
+  proof smallest_tail_decides(test.smallest_chance.top(), totals, threshold.ratio())
   Finding { test, outcome: outcome_of(test, threshold) }
+}
+
+proof fn smallest_tail_decides(ways: Int, totals: [Ratio], threshold: Ratio) {
+  require tails.is_smallest_tail(ways, totals)
+  claim (ways * threshold.bottom <= threshold.top * totals.size)
+    == any total in totals { passes(totals, total, threshold) }
 }
 
 fn outcome_of(test: Test, threshold: Fraction) -> Outcome {

@@ -24,6 +24,14 @@ proof fn sums_in_step<A: Exact, B: Exact>(a: [A], f: fn(A) -> Int, b: [B], g: fn
   if a.size > 0 { sums_in_step(a[1..], f, b[1..], g) }
 }
 
+proof fn counts_in_step(a: [Ratio], f: fn(Ratio) -> Bool, b: [Ratio], g: fn(Ratio) -> Bool) {
+  require a.size == b.size, every at in 0..a.size { f(a[at]) == g(b[at]) }
+  claim a.count(f) == b.count(g)
+  decreases a.size
+
+  if a.size > 0 { counts_in_step(a[1..], f, b[1..], g) }
+}
+
 proof fn lead_moves(
   lead: Ratio,
   target: Ratio,
@@ -87,5 +95,41 @@ proof fn ways_are_totals(draws: [Gains], rows: [List<Ratio>]) {
     ways_are_totals(draws[1..], rows[1..])
     tails.first_row_first(rows, ratio.whole(0))
     odds.all_ways_from_the_front(draws)
+  }
+}
+
+proof fn shift_keeps_highest(gains: [Fraction], row: [Ratio], seen: Ratio) {
+  require is_shifted(gains, row, seen)
+  claim ratio.count_highest(fraction.ratios(gains)) == ratio.count_highest(row)
+
+  moved = fraction.ratios(gains)
+  prove every at in 0..row.size {
+    ratio.is_highest(moved[at], moved) == ratio.is_highest(row[at], row)
+  } by {
+    prove every other in 0..row.size {
+      moved[other].is_at_most(moved[at]) == row[other].is_at_most(row[at])
+    } by {
+      ratio.shift_keeps_order(row[other], row[at], moved[other], moved[at], seen)
+    }
+  }
+
+  counts_in_step(
+    moved,
+    gain => ratio.is_highest(gain, moved),
+    row,
+    score => ratio.is_highest(score, row),
+  )
+}
+
+proof fn shift_keeps_best_ways(draws: [Gains], rows: [List<Ratio>], seen: [Ratio]) {
+  require are_shifted(draws, rows, seen)
+  claim tails.best_ways(draws.map(gains => fraction.ratios(gains))) == tails.best_ways(rows)
+  decreases draws.size
+
+  if draws.size > 0 {
+    shift_keeps_highest(draws[0], rows[0], seen[0])
+    shift_keeps_best_ways(draws[1..], rows[1..], seen[1..])
+    prove draws.map(gains => fraction.ratios(gains))[1..]
+      == draws[1..].map(gains => fraction.ratios(gains))
   }
 }
