@@ -2,6 +2,8 @@
 import big { Integer }
 import ./ratio { Ratio }
 
+part proofs/fraction
+
 // A Fraction isn't kept in lowest terms, so compare by `equals` and not by `==`.
 pub type Fraction { pub readonly numerator: Integer, pub readonly denominator: Integer }
   claim @denominator.value() > 0
@@ -118,6 +120,7 @@ pub fn highest(fractions: [Fraction]) -> Fraction {
 
 pub fn Fraction.is_whole(self) -> Bool {
   claim if result { @top().ceil_div(@bottom()) * @bottom() == @top() }
+  claim result == @ratio().is_whole_in(1)
 
   division = @numerator.div_rem_floor(@denominator) else panic("a denominator isn't 0")
   division.remainder.is_zero()
@@ -125,8 +128,40 @@ pub fn Fraction.is_whole(self) -> Bool {
 
 // Returns the denominator that the fraction has in lowest terms.
 pub fn Fraction.lowest_denominator(self) -> Integer {
-  common = @numerator.magnitude.gcd(@denominator.magnitude).to_integer()
-  @denominator.div_rounded(common, :down) else panic("a denominator isn't 0")
+  claim result.value() >= 1 and @ratio().is_whole_in(result.value())
+  claim every scale: Int {
+    if @ratio().is_whole_in(scale) { scale % result.value() == 0 }
+  }
+
+  common = greatest_common_divisor(@numerator, @denominator)
+  proof euclid_divides(@top(), @bottom())
+  division = @denominator.div_rem_floor(common) else panic("a denominator isn't 0")
+  spec lowest = division.quotient.value()
+  prove lowest * common.value() == @bottom()
+  proof lowest_is_whole(@ratio(), lowest)
+  prove every scale: Int {
+    if @ratio().is_whole_in(scale) { scale % lowest == 0 }
+  } by {
+    lowest_divides(@ratio(), lowest, scale)
+  }
+
+  division.quotient
+}
+
+// The library's gcd isn't proved, and whether a chance is counted exactly depends on this one.
+fn greatest_common_divisor(first: Integer, second: Integer) -> Integer {
+  claim result.value() == euclid(first.value(), second.value())
+
+  var a = copy first, b = copy second
+  while b.sign() > 0 {
+    invariant euclid(a.value(), b.value()) == euclid(first.value(), second.value())
+
+    division = a.div_rem_floor(b) else panic("the divisor is above 0")
+    prove division.remainder.value() == a.value().floor_mod(b.value())
+    (a, b) = (b, division.remainder)
+  }
+
+  a
 }
 
 // The fraction has to be within an Int's range.

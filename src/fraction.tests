@@ -29,3 +29,8 @@ test "three significant digits read back as the number that they stand for" {
     }
   }
 }
+
+test "a fraction's lowest denominator" {
+  expect Fraction(0, 7).lowest_denominator().to_int() == 1
+  expect Fraction(each(-30, 30), 84).lowest_denominator().to_int() == 14
+}

@@ -20,6 +20,9 @@ const coarse_scale = 2520
 // An exact count may keep this many more totals than a coarse one could need.
 const spare_totals = 100_000
 
+// A common denominator up to this makes no more totals than that, so its count needs no limit.
+const small_scale = 2 * coarse_scale
+
 // The number of ways to pick one gain from each draw.
 pub spec fn all_ways(draws: [Gains]) -> Int {
   claim result >= 1
@@ -48,13 +51,30 @@ pub spec fn is_tail_of(chance: Chance, draws: [Gains]) -> Bool {
     and (chance.value.top() == tail_ways(draws, 0, 1) or not chance.is_exact)
 }
 
+pub spec fn are_whole_in(draws: [Gains], scale: Int) -> Bool {
+  every gains in draws {
+    every gain in gains { gain.ratio().is_whole_in(scale) }
+  }
+}
+
 // Returns the chance that one gain from each draw adds up to zero or more. It's a bound only if the
 // gains have so many unlike denominators that the totals would multiply without end.
 pub fn tail_chance(draws: [Gains]) -> Chance {
   claim is_tail_of(result, draws)
+  claim every scale in 1..=5040 {
+    if are_whole_in(draws, scale) { result.is_exact }
+  }
+
+  // A bound is at most what the chance would be if each gain were 1 / 2520 higher.
+  claim result.is_exact or result.value.top() <= tail_ways(draws, draws.size, 2520)
 
   if common_denominator(draws) is some(scale) {
-    max_totals = spare_totals + draws.size * coarse_scale
+    max_totals: Int? = if scale <= small_scale {
+      none
+    } else {
+      spare_totals + draws.size * coarse_scale
+    }
+
     if chance_at_scale(draws, scale, max_totals) is some(chance) { return chance }
   }
 
@@ -90,11 +110,15 @@ fn count_highest(gains: Gains) -> Int {
 fn chance_at_scale(draws: [Gains], scale: Int, max_totals: Int? = none) -> Chance? {
   require scale >= 1
   claim if result is some(chance) { is_tail_of(chance, draws) }
+  claim if result is some(chance) { chance.is_exact == are_whole_in(draws, scale) }
+  claim if result is some(chance) { chance.value.top() <= tail_ways(draws, draws.size, scale) }
+  claim if max_totals is none { result is not none }
 
   scaled = draws.map(gains => gains_in_units(gains, scale))
   ways = try counting.count_ways(scaled, max_totals)
   is_exact = draws.all(gains => gains.all(gain => gain.times(scale).is_whole()))
   proof rounding_up_adds_ways(draws, scaled, scale, 0, 1, 0)
+  proof rounding_adds_under_a_unit(draws, scaled, scale, draws.size, scale, 0)
   prove if is_exact { ways.value() == tail_ways(draws, 0, 1) } by {
     whole_units_keep_ways(draws, scaled, scale, 0, 1, 0)
   }
@@ -119,13 +143,58 @@ fn count_all_ways(draws: [Gains]) -> Integer {
 
 // Returns the least common denominator, or none if totals in that unit wouldn't fit in an Int.
 fn common_denominator(draws: [Gains]) -> Int? {
+  claim if result is some(common) { common >= 1 and are_whole_in(draws, common) }
+  claim every scale in 1..=small_scale {
+    if are_whole_in(draws, scale) { result is some(common) and common <= scale }
+  }
+
   var common = 1
-  for gains in draws {
-    for gain in gains {
-      common = try common.checked_mul(try gain.times(common).lowest_denominator().to_int())
+  for at, gains in draws {
+    invariant common >= 1 and are_whole_in(draws[..at], common)
+    invariant every scale in 1..=small_scale {
+      if are_whole_in(draws, scale) { scale % common == 0 }
+    }
+
+    for index, gain in gains {
+      invariant common >= 1 and are_whole_in(draws[..at], common)
+      invariant every earlier in gains[..index] { earlier.ratio().is_whole_in(common) }
+      invariant every scale in 1..=small_scale {
+        if are_whole_in(draws, scale) { scale % common == 0 }
+      }
+
+      next = try widened(common, gain)
+      proof stay_whole(draws[..at], gains[..index], common, next)
+      common = next
     }
   }
 
   _ = try common.checked_mul(draws.size + 1)
   common
+}
+
+// Returns the least multiple of `common` that's a denominator for the gain too, if an Int holds it.
+fn widened(common: Int, gain: Fraction) -> Int? {
+  require common >= 1
+  claim if result is some(next) {
+    next >= 1 and next % common == 0 and gain.ratio().is_whole_in(next)
+  }
+
+  claim every scale in 1..=small_scale {
+    if scale % common == 0 and gain.ratio().is_whole_in(scale) {
+      result is some(next) and scale % next == 0
+    }
+  }
+
+  scaled = gain.times(common)
+  factor = scaled.lowest_denominator()
+  prove every scale in 1..=small_scale {
+    if scale % common == 0 and gain.ratio().is_whole_in(scale) {
+      scale % (common * factor.value()) == 0 and common * factor.value() <= scale
+    }
+  } by {
+    prove scaled.ratio().is_whole_in(scale / common)
+    prove scale / common % factor.value() == 0
+  }
+
+  common.checked_mul(try factor.to_int())
 }

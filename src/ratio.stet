@@ -21,6 +21,9 @@ pub spec fn Ratio.is_at_most(self, other: Ratio) -> Bool {
   @top * other.bottom <= other.top * @bottom
 }
 
+// Whether this is a multiple of 1 / `scale`.
+pub spec fn Ratio.is_whole_in(self, scale: Int) -> Bool { @top * scale % @bottom == 0 }
+
 pub spec fn total(ratios: [Ratio]) -> Ratio {
   last = ratios.last() else return whole(0)
   total(ratios[..ratios.size - 1]).plus(last)

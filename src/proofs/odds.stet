@@ -40,6 +40,39 @@ proof fn rounding_up_adds_ways(
   }
 }
 
+proof fn rounding_adds_under_a_unit(
+  draws: [Gains],
+  scaled: [counting.Draw],
+  scale: Int,
+  top: Int,
+  bottom: Int,
+  total: Int,
+) {
+  require scale >= 1, bottom >= 1, is_scaled(scaled, draws, scale)
+  require top * scale >= (total + draws.size) * bottom
+  claim tail_ways(draws, top, bottom) >= counting.ways_from(scaled, total)
+  decreases draws.size
+
+  if draws.size > 0 {
+    prove every gain in draws[0] {
+      tail_ways(draws[1..], top * gain.bottom() + gain.top() * bottom, bottom * gain.bottom())
+        >= counting.ways_from(scaled[1..], total + units(gain, scale))
+    } by {
+      rounding_adds_under_a_unit(
+        draws[1..],
+        scaled[1..],
+        scale,
+        top * gain.bottom() + gain.top() * bottom,
+        bottom * gain.bottom(),
+        total + units(gain, scale),
+      )
+    }
+
+    prove counting.ways_from(scaled, total)
+      == draws[0].sum(gain => counting.ways_from(scaled[1..], total + units(gain, scale)))
+  }
+}
+
 proof fn whole_units_keep_ways(
   draws: [Gains],
   scaled: [counting.Draw],
@@ -102,4 +135,20 @@ pub proof fn all_ways_from_the_front(draws: [Gains]) {
   decreases draws.size
 
   if draws.size > 1 { all_ways_from_the_front(draws[..draws.size - 1]) }
+}
+
+proof fn stay_whole(draws: [Gains], more: [Fraction], scale: Int, multiple: Int) {
+  require scale >= 1, multiple % scale == 0, are_whole_in(draws, scale)
+  require every gain in more { gain.ratio().is_whole_in(scale) }
+  claim are_whole_in(draws, multiple) and every gain in more { gain.ratio().is_whole_in(multiple) }
+
+  prove every gain in more { gain.ratio().is_whole_in(multiple) } by {
+    ratio.whole_in_multiple(gain.ratio(), scale, multiple / scale)
+  }
+
+  prove every gains in draws {
+    every gain in gains { gain.ratio().is_whole_in(multiple) }
+  } by {
+    ratio.whole_in_multiple(gain.ratio(), scale, multiple / scale)
+  }
 }

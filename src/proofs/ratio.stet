@@ -104,3 +104,8 @@ pub proof fn shift_keeps_order(a: Ratio, b: Ratio, moved_a: Ratio, moved_b: Rati
   order_is_transitive(a.minus(shift), moved_a, moved_b)
   order_is_transitive(a.minus(shift), moved_b, b.minus(shift))
 }
+
+pub proof fn whole_in_multiple(value: Ratio, scale: Int, factor: Int) {
+  require value.is_whole_in(scale)
+  claim value.is_whole_in(scale * factor)
+}

@@ -1,0 +1,46 @@
+// Why Euclid's algorithm gives a fraction's lowest denominator.
+part of fraction
+
+spec fn euclid(a: Int, b: Int) -> Int {
+  decreases max(b, 0)
+
+  if b <= 0 { a } else { euclid(b, a.floor_mod(b)) }
+}
+
+proof fn euclid_divides(a: Int, b: Int) {
+  require b > 0 or (b == 0 and a > 0)
+  claim euclid(a, b) > 0 and a % euclid(a, b) == 0 and b % euclid(a, b) == 0
+  decreases b
+
+  if b > 0 { euclid_divides(b, a.floor_mod(b)) }
+}
+
+proof fn euclid_keeps_multiples(a: Int, b: Int, scale: Int, divisor: Int) {
+  require b >= 0, divisor > 0, a * scale % divisor == 0, b * scale % divisor == 0
+  claim euclid(a, b) * scale % divisor == 0
+  decreases b
+
+  if b > 0 {
+    prove a.floor_mod(b) * scale == a * scale - a.floor_div(b) * (b * scale)
+    euclid_keeps_multiples(b, a.floor_mod(b), scale, divisor)
+  }
+}
+
+proof fn lowest_is_whole(value: Ratio, lowest: Int) {
+  require lowest * euclid(value.top, value.bottom) == value.bottom
+  claim lowest >= 1 and value.is_whole_in(lowest)
+
+  euclid_divides(value.top, value.bottom)
+  prove value.top * lowest == value.top / euclid(value.top, value.bottom) * value.bottom
+}
+
+proof fn lowest_divides(value: Ratio, lowest: Int, scale: Int) {
+  require lowest >= 1,
+    lowest * euclid(value.top, value.bottom) == value.bottom,
+    value.is_whole_in(scale)
+  claim scale % lowest == 0
+
+  euclid_divides(value.top, value.bottom)
+  euclid_keeps_multiples(value.top, value.bottom, scale, value.bottom)
+  prove scale == euclid(value.top, value.bottom) * scale / value.bottom * lowest
+}
