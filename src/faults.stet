@@ -46,17 +46,38 @@ pub spec fn seen_total(fault: Fault, cases: [Case]) -> Ratio {
   ratio.total(cases.map(case => wind_score(fault, case, case.observed)))
 }
 
+// The samples for which a bound isn't good enough, however many cases they have.
+spec fn must_be_exact(fault: Fault, cases: [Case]) -> Bool {
+  if every case in cases { case.forecasts.size <= 9 } { return true }
+  match fault {
+    :biased_low | :biased_high => every case in cases {
+      case.ranks() == cases[0].ranks() and case.ranks() <= 2520
+    }
+    :too_narrow | :too_wide => every case in cases {
+      every wind in case.winds() { case.tied(wind) <= 10 }
+    }
+  }
+}
+
+// The chance is the share of all the ways that score as much as was seen. A bound is no smaller,
+// and is at most what the chance would be if the mean score were 1 / 2520 lower.
+pub spec fn Test.has_true_chance(self, cases: [Case]) -> Bool {
+  (totals, seen) = (possible_totals(@fault, cases), seen_total(@fault, cases))
+  if @chance.value.bottom() != totals.size { return false }
+  if @chance.is_exact { return @chance.value.top() == tails.reaching(totals, seen) }
+
+  a_little_less = seen.minus(Ratio { top: cases.size, bottom: 2520 })
+  tails.reaching(totals, seen) <= @chance.value.top() <= tails.reaching(totals, a_little_less)
+    and not must_be_exact(@fault, cases)
+}
+
 pub fn run_test(fault: Fault, cases: [Case]) -> Test {
   require cases.size >= 1
-  claim result.fault == fault
+  claim result.fault == fault and result.has_true_chance(cases)
 
-  // The chance is the share of all the ways that score as much as was seen. A bound is no smaller.
   spec totals = possible_totals(fault, cases)
-  spec exact_ways = tails.reaching(totals, seen_total(fault, cases))
-  claim result.chance.value.bottom() == totals.size and result.chance.value.top() >= exact_ways
-  claim if result.chance.is_exact { result.chance.value.top() == exact_ways }
   claim result.smallest_chance.bottom() == totals.size
-  claim result.smallest_chance.top() <= exact_ways
+  claim result.smallest_chance.top() <= tails.reaching(totals, seen_total(fault, cases))
   claim tails.is_smallest_tail(result.smallest_chance.top(), totals)
 
   // What really happened is never called impossible.
@@ -66,6 +87,9 @@ pub fn run_test(fault: Fault, cases: [Case]) -> Test {
   spec rows = cases.map(case => wind_scores(fault, case))
   spec seen = cases.map(case => wind_score(fault, case, case.observed))
   proof gains_count_scores(draws, rows, seen, ratio.whole(0), seen_total(fault, cases))
+  spec lead = Ratio { top: cases.size, bottom: 2520 }
+  proof gains_count_scores(draws, rows, seen, lead, seen_total(fault, cases).minus(lead))
+  proof usual_samples_have_small_scale(fault, cases, draws)
   proof ways_are_totals(draws, rows)
   proof shift_keeps_best_ways(draws, rows, seen)
   proof tails.best_ways_are_smallest_tail(rows, seen_total(fault, cases))

@@ -49,14 +49,17 @@ spec fn is_sound(finding: Finding, cases: [Case], threshold: Ratio) -> Bool {
 pub fn judge(airports: [Airport], alpha: Alpha) -> Verdict {
   require airports.size >= 1
   claim result.airports.size == airports.size
+  claim result.alpha == alpha and result.test_count == 4 * airports.size
+
+  spec adjusted = Ratio { top: alpha.units, bottom: 1_000_000_000 * 4 * airports.size }
+  claim result.threshold.ratio() == adjusted
   claim every at, judged in result.airports {
     judged.airport == airports[at]
       and judged.findings.size == 4
       and every index, finding in judged.findings {
-        finding.test.fault == Fault.all[index] and is_sound(finding, judged.airport.cases, Ratio {
-          top: alpha.units,
-          bottom: 1_000_000_000 * 4 * airports.size,
-        })
+        finding.test.fault == Fault.all[index]
+          and finding.test.has_true_chance(judged.airport.cases)
+          and is_sound(finding, judged.airport.cases, adjusted)
       }
   }
 
@@ -79,7 +82,7 @@ fn judge_airport(airport: Airport, threshold: Fraction) -> AirportVerdict {
 }
 
 fn finding_for(fault: Fault, airport: Airport, threshold: Fraction) -> Finding {
-  claim result.test.fault == fault
+  claim result.test.fault == fault and result.test.has_true_chance(airport.cases)
   claim is_sound(result, airport.cases, threshold.ratio())
 
   test = faults.run_test(fault, airport.cases)

@@ -133,3 +133,79 @@ proof fn shift_keeps_best_ways(draws: [Gains], rows: [List<Ratio>], seen: [Ratio
       == draws[1..].map(gains => fraction.ratios(gains))
   }
 }
+
+// A denominator that suits every score, if the sample `must_be_exact`.
+spec fn usual_scale(fault: Fault, cases: [Case]) -> Int {
+  claim 1 <= result <= 5040
+
+  if fault is :too_narrow | :too_wide { return 5040 }
+  if every case in cases { case.forecasts.size <= 9 } { return 5040 }
+  min(2 * cases[0].ranks(), 5040)
+}
+
+spec fn suits(scale: Int, fault: Fault, tied: Int, ranks: Int) -> Bool {
+  require tied >= 1, ranks >= 2
+
+  if fault is :too_narrow | :too_wide { scale % tied == 0 } else { scale % (2 * ranks) == 0 }
+}
+
+proof fn score_is_whole(fault: Fault, below: Int, tied: Int, ranks: Int, scale: Int) {
+  require below >= 0, tied >= 1, ranks >= 2, below + tied <= ranks, suits(scale, fault, tied, ranks)
+  claim Ratio { top: tied_score(fault, below, tied, ranks), bottom: tied * 2 * ranks }.is_whole_in(
+    scale
+  )
+
+  tied_score_formula(fault, below, tied, ranks)
+  top = tied_score(fault, below, tied, ranks)
+  if fault is :too_narrow | :too_wide {
+    prove top % (2 * ranks) == 0
+    ratio.whole_by_factors(top, 2 * ranks, scale, tied)
+  } else {
+    prove top % tied == 0
+    ratio.whole_by_factors(top, tied, scale, 2 * ranks)
+  }
+}
+
+proof fn small_numbers_divide(number: Int) {
+  require 1 <= number <= 10
+  claim 5040 % number == 0 and 5040 % (2 * number) == 0
+}
+
+proof fn usual_score_is_whole(fault: Fault, cases: [Case], at: Int, wind: Int) {
+  require must_be_exact(fault, cases),
+    0 <= at < cases.size,
+    any one in cases[at].winds() { one == wind }
+  claim wind_score(fault, cases[at], wind).is_whole_in(usual_scale(fault, cases))
+
+  (below, tied, ranks) = (cases[at].below(wind), cases[at].tied(wind), cases[at].ranks())
+  prove tied >= 1 and below + tied <= ranks
+  if tied <= 10 { small_numbers_divide(tied) }
+  if ranks <= 10 { small_numbers_divide(ranks) }
+  score_is_whole(fault, below, tied, ranks, usual_scale(fault, cases))
+}
+
+proof fn usual_samples_have_small_scale(fault: Fault, cases: [Case], draws: [Gains]) {
+  require are_shifted(
+    draws,
+    cases.map(case => wind_scores(fault, case)),
+    cases.map(case => wind_score(fault, case, case.observed)),
+  )
+  claim if must_be_exact(fault, cases) { odds.are_whole_in(draws, usual_scale(fault, cases)) }
+
+  if must_be_exact(fault, cases) {
+    scale = usual_scale(fault, cases)
+    prove every at, gains in draws {
+      every index, gain in gains { gain.ratio().is_whole_in(scale) }
+    } by {
+      (case, wind) = (cases[at], cases[at].winds()[index])
+      usual_score_is_whole(fault, cases, at, wind)
+      usual_score_is_whole(fault, cases, at, case.observed)
+      ratio.difference_is_whole(
+        gain.ratio(),
+        wind_score(fault, case, wind),
+        wind_score(fault, case, case.observed),
+        scale,
+      )
+    }
+  }
+}

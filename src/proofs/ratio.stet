@@ -109,3 +109,19 @@ pub proof fn whole_in_multiple(value: Ratio, scale: Int, factor: Int) {
   require value.is_whole_in(scale)
   claim value.is_whole_in(scale * factor)
 }
+
+pub proof fn difference_is_whole(difference: Ratio, a: Ratio, b: Ratio, scale: Int) {
+  require difference.equals(a.minus(b)), a.is_whole_in(scale), b.is_whole_in(scale)
+  claim difference.is_whole_in(scale)
+
+  units = a.top * scale / a.bottom - b.top * scale / b.bottom
+  prove a.minus(b).top * scale == units * a.minus(b).bottom
+  prove difference.top * scale == units * difference.bottom
+}
+
+pub proof fn whole_by_factors(top: Int, first: Int, scale: Int, second: Int) {
+  require first >= 1, second >= 1, top % first == 0, scale % second == 0
+  claim Ratio { top, bottom: first * second }.is_whole_in(scale)
+
+  prove top * scale == (top / first) * (scale / second) * (first * second)
+}
