@@ -46,6 +46,33 @@ pub spec fn seen_total(fault: Fault, cases: [Case]) -> Ratio {
   ratio.total(cases.map(case => wind_score(fault, case, case.observed)))
 }
 
+// The odds depend on each case's values, and not on which of them was observed.
+pub proof fn reshuffling_keeps_the_odds(
+  fault: Fault,
+  cases: [Case],
+  reshuffled: [Case],
+  total: Ratio,
+) {
+  require cases.size == reshuffled.size
+  require every at, case in cases { is_permutation(case.winds(), reshuffled[at].winds()) }
+
+  spec before = possible_totals(fault, cases)
+  spec after = possible_totals(fault, reshuffled)
+  claim before.size == after.size and tails.reaching(before, total) == tails.reaching(after, total)
+
+  prove every at, case in cases {
+    is_permutation(wind_scores(fault, case), wind_scores(fault, reshuffled[at]))
+  } by {
+    reshuffling_keeps_scores(fault, case, reshuffled[at])
+  }
+
+  tails.order_in_rows_is_ignored(
+    cases.map(case => wind_scores(fault, case)),
+    reshuffled.map(case => wind_scores(fault, case)),
+    total,
+  )
+}
+
 // The samples for which a bound isn't good enough, however many cases they have.
 spec fn must_be_exact(fault: Fault, cases: [Case]) -> Bool {
   if every case in cases { case.forecasts.size <= 9 } { return true }

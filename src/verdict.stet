@@ -6,6 +6,8 @@ import ./ranks { Case }
 import ./ratio { Ratio }
 import ./tails
 
+part proofs/verdict
+
 // The chance that the user accepts of any false alarm in the whole report.
 pub type Alpha = Decimal(9) where 0 < it < 1, "has to be between 0 and 1"
 
@@ -44,6 +46,18 @@ spec fn is_sound(finding: Finding, cases: [Case], threshold: Ratio) -> Bool {
     :not_found => could_pass and not (seen_passes and finding.test.chance.is_exact)
     :untestable => not could_pass and not seen_passes
   }
+}
+
+// If the forecasts are sound, each choice of observed winds is as likely as any other. The share of
+// those choices that would have a fault declared is at most the threshold.
+pub proof fn false_alarms_are_rare(fault: Fault, cases: [Case], threshold: Ratio) {
+  require threshold.top >= 0
+
+  spec totals = faults.possible_totals(fault, cases)
+  claim totals.count(total => passes(totals, total, threshold)) * threshold.bottom
+    <= threshold.top * totals.size
+
+  few_totals_pass(faults.possible_totals(fault, cases), threshold)
 }
 
 pub fn judge(airports: [Airport], alpha: Alpha) -> Verdict {
@@ -89,12 +103,6 @@ fn finding_for(fault: Fault, airport: Airport, threshold: Fraction) -> Finding {
   spec totals = faults.possible_totals(fault, airport.cases)
   proof smallest_tail_decides(test.smallest_chance.top(), totals, threshold.ratio())
   Finding { test, outcome: outcome_of(test, threshold) }
-}
-
-proof fn smallest_tail_decides(ways: Int, totals: [Ratio], threshold: Ratio) {
-  require tails.is_smallest_tail(ways, totals)
-  claim (ways * threshold.bottom <= threshold.top * totals.size)
-    == any total in totals { passes(totals, total, threshold) }
 }
 
 fn outcome_of(test: Test, threshold: Fraction) -> Outcome {

@@ -209,3 +209,21 @@ proof fn usual_samples_have_small_scale(fault: Fault, cases: [Case], draws: [Gai
     }
   }
 }
+
+proof fn reshuffling_keeps_scores(fault: Fault, case: Case, reshuffled: Case) {
+  require is_permutation(case.winds(), reshuffled.winds())
+  claim is_permutation(wind_scores(fault, case), wind_scores(fault, reshuffled))
+
+  prove every wind in reshuffled.winds() {
+    wind_score(fault, case, wind) == wind_score(fault, reshuffled, wind)
+  } by {
+    prove case.ranks() == reshuffled.ranks()
+    prove case.below(wind) == reshuffled.below(wind) and case.tied(wind) == reshuffled.tied(wind)
+  }
+
+  permutation_map(case.winds(), reshuffled.winds(), wind => wind_score(fault, case, wind))
+  prove identical(
+    reshuffled.winds().map(wind => wind_score(fault, case, wind)),
+    wind_scores(fault, reshuffled),
+  )
+}

@@ -168,3 +168,24 @@ pub proof fn best_ways_from_the_back(rows: [List<Ratio>]) {
 
   if rows.size > 1 { best_ways_from_the_back(rows[1..]) }
 }
+
+pub proof fn order_in_rows_is_ignored(a: [List<Ratio>], b: [List<Ratio>], target: Ratio) {
+  require a.size == b.size, every at, row in a { is_permutation(row, b[at]) }
+  claim totals(a).size == totals(b).size
+  claim reaching(totals(a), target) == reaching(totals(b), target)
+  decreases a.size
+
+  if a.size > 0 {
+    (rests_a, rests_b) = (totals(a[1..]), totals(b[1..]))
+    first_row_first(a, target)
+    first_row_first(b, target)
+    order_in_rows_is_ignored(a[1..], b[1..], target)
+    prove every score in a[0] {
+      reaching(rests_a, target.minus(score)) == reaching(rests_b, target.minus(score))
+    } by {
+      order_in_rows_is_ignored(a[1..], b[1..], target.minus(score))
+    }
+
+    permutation_sum(a[0], b[0], score => reaching(rests_b, target.minus(score)))
+  }
+}
