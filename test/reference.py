@@ -1,68 +1,199 @@
 #!/usr/bin/env python3
-"""Compares the built program's report on three dozen cases an airport with a plain calculation."""
+"""Compares every line of the built program's report with a plain calculation."""
 import os
 import random
 import re
 import subprocess
+from bisect import bisect_left
 from collections import Counter
 from fractions import Fraction
+from itertools import accumulate
+from math import ceil, floor, lcm, prod
 
-FORECASTS = 6
-# An airport's usual wind, and the bias and relative spread of its observations.
-AIRPORTS = {"CALM": (1, 0, 1), "GUSTY": (15, 0, 3), "LULL": (9, -3, 1), "STEADY": (9, 0, 0.1)}
-THRESHOLD = Fraction(5, 100) / (4 * len(AIRPORTS))
-
-# What rank r of n scores, counting from 1.
-SCORES = {
-    "biased low": lambda r, n: Fraction(2 * r - 1, 2 * n),
-    "biased high": lambda r, n: 1 - Fraction(2 * r - 1, 2 * n),
-    "too narrow": lambda r, n: Fraction(r in (1, n)),
-    "too wide": lambda r, n: Fraction(r not in (1, n)),
+# A fault's sign, and what rank r of n scores, counting from 1.
+FAULTS = {
+    "biased low": ("leans high", lambda r, n: Fraction(2 * r - 1, 2 * n)),
+    "biased high": ("leans low", lambda r, n: 1 - Fraction(2 * r - 1, 2 * n)),
+    "too narrow": ("lands at the extremes", lambda r, n: Fraction(r in (1, n))),
+    "too wide": ("avoids the extremes", lambda r, n: Fraction(r not in (1, n))),
 }
+
+# A case is a list of the observed wind, and then the forecasts that aren't missing.
+
+
+def tied_ranks(values, wind):
+    return [rank for rank, value in enumerate(sorted(values), 1) if value == wind]
 
 
 def shared_score(score, values, wind):
-    ranks = [rank for rank, value in enumerate(sorted(values), 1) if value == wind]
+    ranks = tied_ranks(values, wind)
     return sum(score(rank, len(values)) for rank in ranks) / len(ranks)
 
 
-def tail_chance(score, cases):
+def distribution(rows, unit):
     """Builds the whole distribution, with nothing merged or dropped."""
-    unit = 840  # This makes every score whole, for up to seven ranks.
     totals = Counter({0: 1})
-    for values in cases:
-        points = Counter(int(unit * shared_score(score, values, value)) for value in values)
+    for row in rows:
         before, totals = totals, Counter()
-        for point, count in points.items():
+        for points, count in Counter(int(unit * score) for score in row).items():
             for total, ways in before.items():
-                totals[total + point] += ways * count
-    seen = int(unit * sum(shared_score(score, values, values[0]) for values in cases))
-    return Fraction(sum(ways for total, ways in totals.items() if total >= seen), sum(totals.values()))
+                totals[total + points] += ways * count
+    return totals
 
 
-def make_case(rng, usual, bias, spread):
-    """Returns the observed wind, and then the forecasts that aren't missing."""
+def tail_of(rows):
+    """Returns a function for the chance that a score from each row adds up to a target or more."""
+    unit = lcm(*(score.denominator for row in rows for score in row))
+    first, second = distribution(rows[::2], unit), distribution(rows[1::2], unit)
+    totals = sorted(second)
+    ways_below = [0, *accumulate(second[total] for total in totals)]
+
+    def tail(target):
+        least = ceil(target * unit)
+        missed = sum(ways * ways_below[bisect_left(totals, least - total)] for total, ways in first.items())
+        return 1 - Fraction(missed, prod(map(len, rows)))
+
+    return tail
+
+
+def nearest(number):
+    return floor(number + Fraction(1, 2))
+
+
+def fixed(number, places):
+    whole, part = divmod(nearest(number * 10**places), 10**places)
+    return f"{whole}.{part:0{places}}"
+
+
+def three_digits(number, rounding=nearest):
+    scale = 100
+    while number * scale < 100:
+        scale *= 10
+    return Fraction(rounding(number * scale), scale)
+
+
+def histogram_rows(cases):
+    """Cuts each rank into as many slivers as there are bins, and drops each sliver in its bin."""
+    bins = max(map(len, cases))
+    weights = [Fraction(0)] * bins
+    for values in cases:
+        ranks = tied_ranks(values, values[0])
+        for sliver in range((ranks[0] - 1) * bins, ranks[-1] * bins):
+            weights[sliver // len(values)] += Fraction(1, len(ranks) * bins)
+    assert sum(weights) == len(cases)
+    return [
+        [str(rank), fixed(weight, 2), *filter(None, ["#" * nearest(40 * weight / max(weights))])]
+        for rank, weight in enumerate(weights, 1)
+    ]
+
+
+def check_finding(row, fault, cases, threshold, is_bound):
+    sign, score = FAULTS[fault]
+    rows = [[shared_score(score, values, wind) for wind in values] for values in cases]
+    seen = sum(scores[0] for scores in rows)
+    expected = sum(Fraction(sum(score(r + 1, n) for r in range(n)), n) for n in map(len, cases))
+    percents = [fixed(100 * total / len(cases), 1) + "%" for total in (seen, expected)]
+    assert row[:4] == [fault, sign, *percents], (row, percents)
+
+    tail = tail_of(rows)
+    chance, printed = tail(seen), Fraction(row[4].removeprefix("at most "))
+    assert row[4].startswith("at most ") == is_bound, row
+    if is_bound:
+        loosest = tail(seen - Fraction(len(cases), 2520))
+        assert chance <= printed <= three_digits(loosest, ceil), (row, float(chance), float(loosest))
+    else:
+        assert printed == three_digits(chance), (row, float(chance))
+
+    could_pass = tail(sum(map(max, rows))) <= threshold
+    assert row[5:] == ["YES" if chance <= threshold else "no" if could_pass else "can't tell"], row
+
+
+def headline(found):
+    declared = [fault for fault, word in zip(FAULTS, found) if word == "YES"]
+    untestable = found.count("can't tell")
+    if declared:
+        return "the forecasts look " + " and ".join(declared)
+    if untestable == 4:
+        return "too little evidence to test"
+    return "no fault found" + (f", but {untestable} of 4 tests can't tell" if untestable else "")
+
+
+def check_report(sample, alpha="0.05", bounds=()):
+    """Mixes the airports' rows, with gaps in any column, and returns the words under Found."""
+    width = max(len(values) for cases in sample.values() for values in cases) - 1
+    rows = ["GONE,5" + "," * width]  # An airport with no case doesn't tighten the threshold.
+    for name, cases in sample.items():
+        for observed, *forecasts in cases:
+            cells = [*map(str, forecasts)] + [""] * (width - len(forecasts))
+            rows.append(",".join([name, str(observed), *rng.sample(cells, width)]))
+    rng.shuffle(rows)
+    columns = [f"f{n}" for n in range(width)]
+    text = "\n".join([",".join(["airport", "observed", *columns]), *rows])
+    command = [os.environ["PROGRAM"], "--alpha", alpha]
+    report = subprocess.run(command, input=text, capture_output=True, text=True, check=True).stdout
+    blocks = iter(block.splitlines() for block in report.split("\n\n"))
+
+    def next_table():
+        return [re.split(r"  +", line.strip()) for line in next(blocks)]
+
+    threshold = Fraction(alpha) / (4 * len(sample))
+    forecasts_line, threshold_line, *left_out = next(blocks)
+    assert forecasts_line == "Forecasts: " + ", ".join(columns), forecasts_line
+    division, quotient = threshold_line.split(" = ")
+    assert division == f"Threshold: {alpha} / {4 * len(sample)} tests", threshold_line
+    assert Fraction(quotient) == three_digits(threshold), threshold_line
+    gone = 2 + [row.split(",")[0] for row in rows].index("GONE")
+    assert left_out == [f"Left out: line {gone}, GONE, has no forecasts"], left_out
+
+    words = set()
+    for name, cases in sorted(sample.items()):
+        title, size = next(blocks)
+        short = sum(len(values) <= width for values in cases)
+        count = f"  {len(cases)} case" + "s" * (len(cases) > 1)
+        assert size == count + (f", {short} with missing forecasts" if short else ""), size
+        assert next_table() == [["Rank", "Weight"], *histogram_rows(cases)], name
+
+        header, *findings = next_table()
+        assert header == ["Fault", "The wind", "Seen", "Expected", "Chance", "Found"], header
+        assert len(findings) == len(FAULTS), findings
+        for row, fault in zip(findings, FAULTS):
+            check_finding(row, fault, cases, threshold, fault in bounds)
+        found = [row[5] for row in findings]
+        assert title == f"{name}: {headline(found)}", title
+        words.update(found)
+
+    notes = [block[0].split(":")[0] for block in blocks]
+    assert notes == ['"can\'t tell"'] * ("can't tell" in words) + ['"at most"'] * bool(bounds), notes
+    return words
+
+
+def make_case(usual, bias, spread, forecasts=6):
     mean = rng.gauss(usual, 3)
-    count = FORECASTS - rng.choice([0, 0, 0, 1, 2, 5])
+    count = max(forecasts - rng.choice([0, 0, 0, 1, 2, 5]), 1)
     winds = [rng.gauss(mean + bias, 2 * spread)] + [rng.gauss(mean, 2) for _ in range(count)]
     return [max(0, round(wind)) for wind in winds]
 
 
 rng = random.Random(1)
-sample = {name: [make_case(rng, *kind) for _ in range(36)] for name, kind in AIRPORTS.items()}
-rows = ["airport,observed," + ",".join(f"f{n}" for n in range(FORECASTS))]
-for name, cases in sample.items():
-    for values in cases:
-        rows.append(",".join([name, *map(str, values)] + [""] * (FORECASTS + 1 - len(values))))
 
-report = subprocess.run(
-    [os.environ["PROGRAM"]], input="\n".join(rows), capture_output=True, text=True, check=True
-).stdout
+# An airport's usual wind, and the bias and relative spread of its observations.
+AIRPORTS = {"CALM": (1, 0, 1), "GUSTY": (15, 0, 3), "LULL": (9, -3, 1), "STEADY": (9, 0, 0.1)}
+check_report({name: [make_case(*kind) for _ in range(36)] for name, kind in AIRPORTS.items()})
 
-for name, cases in sample.items():
-    section = report[report.index(f"\n{name}: "):]
-    for fault, score in SCORES.items():
-        printed, found = re.search(rf"^  {fault} .*% +(\S+) +(.*)$", section, re.M).groups()
-        chance = tail_chance(score, cases)
-        assert float(printed) == float(f"{float(chance):.2e}"), (name, fault, printed, float(chance))
-        assert (found == "YES") == (chance <= THRESHOLD), (name, fault, found)
+# Small samples, which are often near the line between "no" and "can't tell".
+words = set()
+for _ in range(40):
+    forecasts = rng.choice([1, 2, 3, 9, 12])
+    sample = {
+        name: [make_case(*AIRPORTS[name], forecasts) for _ in range(rng.randint(1, 10))]
+        for name in rng.sample(sorted(AIRPORTS), rng.randint(1, 3))
+    }
+    words |= check_report(sample, rng.choice(["0.01", "0.05", "0.5"]))
+assert words == {"YES", "no", "can't tell"}, words
+
+# These sizes have no common denominator that 64 bits hold, so leaning gets a bound. Having only
+# three different winds keeps the exact chance within this script's reach.
+SIZES = [11, 13, 17, 19, 23, 29, 31, 37, 41, 43, 47, 53, 59, 61]
+for observed in ([4, 5, 6], [5, 6], [6]):
+    cases = [[rng.choice(observed), 4, 6] + [5] * (size - 3) for size in SIZES]
+    check_report({"RAGGED": cases}, bounds=["biased low", "biased high"])
