@@ -65,6 +65,65 @@ test "every row is a case or is listed" (rows: List<(Bool, u8?, u8?, u8?)>) {
   expect sample.left_out.size == rows.size - usable
 }
 
+type Name = ab | b | c
+type Mark = blank | letter | word
+
+fn cell_for(wind: u16?, mark: Mark) -> Text {
+  if wind is some(knots) { return "{knots}" }
+  match mark {
+    :blank => ""
+    :letter => "M"
+    :word => " na "
+  }
+}
+
+test "every wind is read as written, for its own airport" (
+  rows: List<(Name, Bool, Mark, u16?, (u16?, u16?, u16?))>,
+  ends_in_cr: Bool,
+) {
+  // The labels hold numbers, so that one would be noticed if it were read as a forecast.
+  var lines: List<Text> = ["a,Case,observed,b,date,airport,c,time"]
+  var expected = Sample { forecast_columns: ["a", "b", "c"], airports: [], left_out: [] }
+  var cases = List.filled(Name.all.size, List<Case>())
+  for (name, is_quoted, mark, observation, (a, b, c)) in rows {
+    airport = name.name.upper_ascii()
+    typed = if is_quoted { "\" {name.name}\"" } else { copy airport }
+    cells = [a, observation, b, c].map(wind => cell_for(wind, mark))
+    lines.push("{cells[0]},1,{cells[1]},{cells[2]},2,{typed},{cells[3]},3")
+
+    var forecasts = List<Knots>()
+    for wind in [a, b, c] {
+      if wind is some(knots) { forecasts.push(knots) }
+    }
+
+    if observation is some(observed) and forecasts.size >= 1 {
+      cases[Int(name)].push(Case { observed, forecasts })
+    } else {
+      gap: Gap = if observation is none { :observation } else { :forecasts }
+      expected.left_out.push(LeftOut { line: lines.size, airport, gap })
+    }
+  }
+
+  for at, its_cases in cases {
+    if its_cases.size >= 1 {
+      expected.airports.push(Airport { name: Name.all[at].name.upper_ascii(), cases: its_cases })
+    }
+  }
+
+  expect parse(lines.join(if ends_in_cr { "\r\n" } else { "\n" })) == expected
+}
+
+test "repeated rows are separate cases, and no wind is too strong" {
+  case = Case { observed: 999, forecasts: [Int.max_value(), Int.max_value()] }
+  row = "X,999,{Int.max_value()},{Int.max_value()}\n"
+  expect parse("airport,observed,a,b\n{row}{row}").airports[0].cases == [case, case]
+}
+
+test "a mistake's line counts blank lines and the lines inside a quoted cell" {
+  before = "airport,observed,a,case\n\nX,1,2,\"two\nlines\"\n"
+  expect refusal("{before}{each("X,1,x,", ",1,2,", "X,1", "X,1,2,\"open")}").starts_with("5: ")
+}
+
 test "damaged input is read or refused, and never panics" (position: u8, new_byte: Ascii?) {
   var text = copy "airport,date,observed,a,b\n\"X\",1 May,12,M,9\nY,,,3,4\n".bytes
   index = Int(position) % text.size

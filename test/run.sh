@@ -22,6 +22,12 @@ printf 'airport,observed,a\nEGLL,7,7\n' > in
 expect_exit 0 "$PROGRAM" in
 expect_text out '2    0.50'
 
+# A report that couldn't be written isn't a success.
+if [ -c /dev/full ]; then
+  expect_exit 3 sh -c '"$PROGRAM" in > /dev/full'
+  expect_text err 'the output is incomplete'
+fi
+
 printf 'airport,observed,a\nEGLL,7,calm\n' > in
 expect_exit 1 "$PROGRAM" in
 expect_text err 'line 2'
