@@ -24,6 +24,10 @@ airport() {
   airport FULL 60 50 1 0
   airport YEAR 365 8 3 0
   airport RAGGED 48 50 48 2
+
+  # These two are past the sizes that are proved to be counted exactly.
+  airport GAPS 48 16 16 1
+  airport FEWGAPS 48 30 4 1
 } > in
 timeout 50 "$PROGRAM" in > out
 
@@ -35,6 +39,9 @@ expect_line '^FULL: no fault found'
 
 # YEAR's winds happen to lean high by 2.98 standard deviations, or 0.00143 on a normal curve.
 expect_line 'leans high  *54.3%  *50.0%  0.00144  YES'
+
+expect_line '^GAPS: '
+expect_line '^FEWGAPS: '
 
 # Only RAGGED, whose cases all differ in size, may need a bound. Its bias is still found.
 expect_line '^RAGGED: the forecasts look biased low'
