@@ -65,7 +65,7 @@ test "every row is a case or is listed" (rows: List<(Bool, u8?, u8?, u8?)>) {
   expect sample.left_out.size == rows.size - usable
 }
 
-type Name = ab | b | c
+type Name = egll | egpb | lfpg  // These are in alphabetical order.
 type Mark = blank | letter | word
 
 fn cell_for(wind: u16?, mark: Mark) -> Text {
