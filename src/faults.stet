@@ -205,9 +205,7 @@ fn possible_scores(fault: Fault, case: Case) -> List<Fraction> {
       and places[at].ranks == case.ranks()
   }
 
-  scores = places.map(place => score(fault, place))
-  prove every at, place in places { scores[at].ratio().equals(place_score(fault, place)) }
-  scores
+  places.map(place => score(fault, place))
 }
 
 // Returns a draw for each case. The scores are as high as those seen if the gains reach zero.

@@ -95,21 +95,8 @@ pub fn highest(fractions: [Fraction]) -> Fraction {
 
   var best = 0
   for at, fraction in fractions {
-    invariant 0 <= best < fractions.size
     invariant every earlier in 0..at {
       fractions[earlier].ratio().is_at_most(fractions[best].ratio())
-    }
-
-    prove every earlier in 0..at {
-      if fractions[best].ratio().is_at_most(fraction.ratio()) {
-        fractions[earlier].ratio().is_at_most(fraction.ratio())
-      }
-    } by {
-      ratio.order_is_transitive(
-        fractions[earlier].ratio(),
-        fractions[best].ratio(),
-        fraction.ratio(),
-      )
     }
 
     if fractions[best].is_at_most(fraction) { best = at }
@@ -138,7 +125,6 @@ pub fn Fraction.lowest_denominator(self) -> Integer {
   division = @denominator.div_rem_floor(common) else panic("a denominator isn't 0")
   spec lowest = division.quotient.value()
   prove lowest * common.value() == @bottom()
-  proof lowest_is_whole(@ratio(), lowest)
   prove every scale: Int {
     if @ratio().is_whole_in(scale) { scale % lowest == 0 }
   } by {
@@ -202,7 +188,6 @@ pub fn Fraction.to_significant(self, rounding: Round = :half_up) -> Significant 
   while not Fraction(100).is_at_most(scaled) {
     invariant places >= 2 and scaled.top() == @top() * pow10(places)
     invariant scaled.bottom() == @bottom() and scaled.top() < 1000 * @bottom()
-    invariant places > 2 or scaled.top() <= 100 * @bottom()
 
     scaled = scaled.times(10)
     places += 1

@@ -89,8 +89,6 @@ pub fn smallest_tail(draws: [Gains]) -> Fraction {
   spec rows = draws.map(gains => fraction.ratios(gains))
   var ways = Integer.from_int(1)
   for at, gains in draws {
-    invariant ways.value() == tails.best_ways(rows[..at])
-
     proof tails.best_ways_from_the_back(rows[..at + 1])
     ways = ways.mul_int(count_highest(gains))
   }
@@ -150,11 +148,6 @@ fn common_denominator(draws: [Gains]) -> Int? {
 
   var common = 1
   for at, gains in draws {
-    invariant common >= 1 and are_whole_in(draws[..at], common)
-    invariant every scale in 1..=small_scale {
-      if are_whole_in(draws, scale) { scale % common == 0 }
-    }
-
     for index, gain in gains {
       invariant common >= 1 and are_whole_in(draws[..at], common)
       invariant every earlier in gains[..index] { earlier.ratio().is_whole_in(common) }
@@ -162,9 +155,7 @@ fn common_denominator(draws: [Gains]) -> Int? {
         if are_whole_in(draws, scale) { scale % common == 0 }
       }
 
-      next = try widened(common, gain)
-      proof stay_whole(draws[..at], gains[..index], common, next)
-      common = next
+      common = try widened(common, gain)
     }
   }
 

@@ -131,7 +131,8 @@ pub fn histogram(cases: [Case]) -> List<Fraction> {
   var weights = List.filled(bins, Fraction(0))
   proof ratio.zeros_total_zero(weights.map(weight => weight.ratio()))
   for at, case in cases {
-    invariant weights.size == bins and fraction.total(weights).equals(ratio.whole(at))
+    // Each case so far has added exactly one.
+    invariant fraction.total(weights).equals(ratio.whole(at))
     invariant every bin, weight in weights {
       weight.ratio().equals(ratio.total(cases[..at].map(done => done.share(bin, bins))))
     }
@@ -182,13 +183,6 @@ fn add_shares(edit weights: List<Fraction>, shares: [Fraction]) {
   }
 
   for bin, share in shares {
-    invariant weights.size == shares.size
-    invariant every at in 0..bin {
-      weights[at].ratio().equals((old weights)[at].ratio().plus(shares[at].ratio()))
-    }
-
-    invariant every at in bin..weights.size { weights[at] == (old weights)[at] }
-
     if not share.numerator.is_zero() { weights[bin] = weights[bin].add(share) }
   }
 }

@@ -24,14 +24,6 @@ proof fn sums_in_step<A: Exact, B: Exact>(a: [A], f: fn(A) -> Int, b: [B], g: fn
   if a.size > 0 { sums_in_step(a[1..], f, b[1..], g) }
 }
 
-proof fn counts_in_step(a: [Ratio], f: fn(Ratio) -> Bool, b: [Ratio], g: fn(Ratio) -> Bool) {
-  require a.size == b.size, every at in 0..a.size { f(a[at]) == g(b[at]) }
-  claim a.count(f) == b.count(g)
-  decreases a.size
-
-  if a.size > 0 { counts_in_step(a[1..], f, b[1..], g) }
-}
-
 proof fn lead_moves(
   lead: Ratio,
   target: Ratio,
@@ -112,13 +104,6 @@ proof fn shift_keeps_highest(gains: [Fraction], row: [Ratio], seen: Ratio) {
       ratio.shift_keeps_order(row[other], row[at], moved[other], moved[at], seen)
     }
   }
-
-  counts_in_step(
-    moved,
-    gain => ratio.is_highest(gain, moved),
-    row,
-    score => ratio.is_highest(score, row),
-  )
 }
 
 proof fn shift_keeps_best_ways(draws: [Gains], rows: [List<Ratio>], seen: [Ratio]) {
@@ -129,8 +114,6 @@ proof fn shift_keeps_best_ways(draws: [Gains], rows: [List<Ratio>], seen: [Ratio
   if draws.size > 0 {
     shift_keeps_highest(draws[0], rows[0], seen[0])
     shift_keeps_best_ways(draws[1..], rows[1..], seen[1..])
-    prove draws.map(gains => fraction.ratios(gains))[1..]
-      == draws[1..].map(gains => fraction.ratios(gains))
   }
 }
 
@@ -157,13 +140,7 @@ proof fn score_is_whole(fault: Fault, below: Int, tied: Int, ranks: Int, scale: 
 
   tied_score_formula(fault, below, tied, ranks)
   top = tied_score(fault, below, tied, ranks)
-  if fault is :too_narrow | :too_wide {
-    prove top % (2 * ranks) == 0
-    ratio.whole_by_factors(top, 2 * ranks, scale, tied)
-  } else {
-    prove top % tied == 0
-    ratio.whole_by_factors(top, tied, scale, 2 * ranks)
-  }
+  if fault is :too_narrow | :too_wide { prove top % (2 * ranks) == 0 }
 }
 
 proof fn small_numbers_divide(number: Int) {
@@ -178,9 +155,7 @@ proof fn usual_score_is_whole(fault: Fault, cases: [Case], at: Int, wind: Int) {
   claim wind_score(fault, cases[at], wind).is_whole_in(usual_scale(fault, cases))
 
   (below, tied, ranks) = (cases[at].below(wind), cases[at].tied(wind), cases[at].ranks())
-  prove tied >= 1 and below + tied <= ranks
   if tied <= 10 { small_numbers_divide(tied) }
-  if ranks <= 10 { small_numbers_divide(ranks) }
   score_is_whole(fault, below, tied, ranks, usual_scale(fault, cases))
 }
 

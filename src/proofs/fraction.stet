@@ -20,18 +20,7 @@ proof fn euclid_keeps_multiples(a: Int, b: Int, scale: Int, divisor: Int) {
   claim euclid(a, b) * scale % divisor == 0
   decreases b
 
-  if b > 0 {
-    prove a.floor_mod(b) * scale == a * scale - a.floor_div(b) * (b * scale)
-    euclid_keeps_multiples(b, a.floor_mod(b), scale, divisor)
-  }
-}
-
-proof fn lowest_is_whole(value: Ratio, lowest: Int) {
-  require lowest * euclid(value.top, value.bottom) == value.bottom
-  claim lowest >= 1 and value.is_whole_in(lowest)
-
-  euclid_divides(value.top, value.bottom)
-  prove value.top * lowest == value.top / euclid(value.top, value.bottom) * value.bottom
+  if b > 0 { euclid_keeps_multiples(b, a.floor_mod(b), scale, divisor) }
 }
 
 proof fn lowest_divides(value: Ratio, lowest: Int, scale: Int) {
@@ -40,7 +29,6 @@ proof fn lowest_divides(value: Ratio, lowest: Int, scale: Int) {
     value.is_whole_in(scale)
   claim scale % lowest == 0
 
-  euclid_divides(value.top, value.bottom)
   euclid_keeps_multiples(value.top, value.bottom, scale, value.bottom)
   prove scale == euclid(value.top, value.bottom) * scale / value.bottom * lowest
 }

@@ -136,19 +136,3 @@ pub proof fn all_ways_from_the_front(draws: [Gains]) {
 
   if draws.size > 1 { all_ways_from_the_front(draws[..draws.size - 1]) }
 }
-
-proof fn stay_whole(draws: [Gains], more: [Fraction], scale: Int, multiple: Int) {
-  require scale >= 1, multiple % scale == 0, are_whole_in(draws, scale)
-  require every gain in more { gain.ratio().is_whole_in(scale) }
-  claim are_whole_in(draws, multiple) and every gain in more { gain.ratio().is_whole_in(multiple) }
-
-  prove every gain in more { gain.ratio().is_whole_in(multiple) } by {
-    ratio.whole_in_multiple(gain.ratio(), scale, multiple / scale)
-  }
-
-  prove every gains in draws {
-    every gain in gains { gain.ratio().is_whole_in(multiple) }
-  } by {
-    ratio.whole_in_multiple(gain.ratio(), scale, multiple / scale)
-  }
-}

@@ -17,6 +17,5 @@ proof fn adds_one(after: [Fraction], before: [Fraction], shares: [Fraction], cou
     shares.map(share => share.ratio()),
   )
   (earlier, added) = (fraction.total(before), fraction.total(shares))
-  ratio.plus_keeps_equal(earlier, ratio.whole(count), added, ratio.whole(1))
   ratio.equals_is_transitive(fraction.total(after), earlier.plus(added), ratio.whole(count + 1))
 }

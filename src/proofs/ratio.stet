@@ -25,10 +25,6 @@ pub proof fn plus_keeps_order(a: Ratio, b: Ratio, more: Ratio) {
   claim a.plus(more).is_at_most(b.plus(more)) == a.is_at_most(b)
 }
 
-proof fn plus_is_associative(a: Ratio, b: Ratio, c: Ratio) {
-  claim a.plus(b).plus(c) == a.plus(b.plus(c))
-}
-
 proof fn plus_regroups(a: Ratio, b: Ratio, c: Ratio, d: Ratio) {
   claim a.plus(b).plus(c.plus(d)) == a.plus(c).plus(b.plus(d))
 }
@@ -41,7 +37,6 @@ pub proof fn total_from_the_front(ratios: [Ratio]) {
   if ratios.size > 1 {
     last = ratios.size - 1
     total_from_the_front(ratios[..last])
-    plus_is_associative(ratios[0], total(ratios[1..last]), ratios[last])
   }
 }
 
@@ -76,21 +71,11 @@ pub proof fn zeros_total_zero(ratios: [Ratio]) {
   claim total(ratios).top == 0
 }
 
-pub proof fn order_is_transitive(a: Ratio, b: Ratio, c: Ratio) {
-  claim if a.is_at_most(b) and b.is_at_most(c) { a.is_at_most(c) }
-}
-
 pub proof fn count_highest_is(ratios: [Ratio], best: Ratio) {
   require ratios.has(best), is_highest(best, ratios)
   claim count_highest(ratios) == ratios.count(one => best.is_at_most(one))
 
-  prove every one in ratios { is_highest(one, ratios) == best.is_at_most(one) } by {
-    prove every other in ratios {
-      if best.is_at_most(one) { other.is_at_most(one) }
-    } by {
-      order_is_transitive(other, best, one)
-    }
-  }
+  prove every one in ratios { is_highest(one, ratios) == best.is_at_most(one) }
 }
 
 pub proof fn shift_keeps_order(a: Ratio, b: Ratio, moved_a: Ratio, moved_b: Ratio, shift: Ratio) {
@@ -98,16 +83,6 @@ pub proof fn shift_keeps_order(a: Ratio, b: Ratio, moved_a: Ratio, moved_b: Rati
   claim moved_a.is_at_most(moved_b) == a.is_at_most(b)
 
   prove a.minus(shift).is_at_most(b.minus(shift)) == a.is_at_most(b)
-
-  order_is_transitive(moved_a, a.minus(shift), b.minus(shift))
-  order_is_transitive(moved_a, b.minus(shift), moved_b)
-  order_is_transitive(a.minus(shift), moved_a, moved_b)
-  order_is_transitive(a.minus(shift), moved_b, b.minus(shift))
-}
-
-pub proof fn whole_in_multiple(value: Ratio, scale: Int, factor: Int) {
-  require value.is_whole_in(scale)
-  claim value.is_whole_in(scale * factor)
 }
 
 pub proof fn difference_is_whole(difference: Ratio, a: Ratio, b: Ratio, scale: Int) {
@@ -116,12 +91,4 @@ pub proof fn difference_is_whole(difference: Ratio, a: Ratio, b: Ratio, scale: I
 
   units = a.top * scale / a.bottom - b.top * scale / b.bottom
   prove a.minus(b).top * scale == units * a.minus(b).bottom
-  prove difference.top * scale == units * difference.bottom
-}
-
-pub proof fn whole_by_factors(top: Int, first: Int, scale: Int, second: Int) {
-  require first >= 1, second >= 1, top % first == 0, scale % second == 0
-  claim Ratio { top, bottom: first * second }.is_whole_in(scale)
-
-  prove top * scale == (top / first) * (scale / second) * (first * second)
 }

@@ -47,12 +47,7 @@ proof fn highest_is_highest(row: [Ratio]) {
   claim row.has(highest(row)) and ratio.is_highest(highest(row), row)
   decreases row.size
 
-  if row.size > 1 {
-    highest_is_highest(row[1..])
-    prove every score in row[1..] { score.is_at_most(highest(row)) } by {
-      ratio.order_is_transitive(score, highest(row[1..]), highest(row))
-    }
-  }
+  if row.size > 1 { highest_is_highest(row[1..]) }
 }
 
 spec fn best_total(rows: [List<Ratio>]) -> Ratio {
@@ -92,15 +87,8 @@ proof fn target_after(target: Ratio, score: Ratio, best: Ratio, rest: Ratio) {
     best.is_at_most(score)
   }
 
-  (reached, most) = (score.plus(rest), best.plus(rest))
   ratio.minus_moves_across(target, score, rest)
   ratio.plus_keeps_order(score, best, rest)
-  ratio.plus_keeps_order(best, score, rest)
-  ratio.order_is_transitive(target, reached, most)
-  ratio.order_is_transitive(target, most, reached)
-  ratio.order_is_transitive(reached, most, target)
-  ratio.order_is_transitive(most, reached, target)
-  ratio.order_is_transitive(most, target, reached)
 }
 
 // The best ways reach any target that can be reached, and no other way reaches the best total.

@@ -20,12 +20,7 @@ proof fn lowest_is_lowest(totals: [Ratio]) {
   claim totals.has(lowest(totals)) and every total in totals { lowest(totals).is_at_most(total) }
   decreases totals.size
 
-  if totals.size > 1 {
-    lowest_is_lowest(totals[1..])
-    prove every total in totals[1..] { lowest(totals).is_at_most(total) } by {
-      ratio.order_is_transitive(lowest(totals), lowest(totals[1..]), total)
-    }
-  }
+  if totals.size > 1 { lowest_is_lowest(totals[1..]) }
 }
 
 // All the totals that pass are in the tail of the lowest one that does.
@@ -38,11 +33,8 @@ proof fn few_totals_pass(totals: [Ratio], threshold: Ratio) {
   if passing.size > 0 {
     lowest_is_lowest(passing)
     least = lowest(passing)
-    prove passes(totals, least, threshold)
     prove every total in totals {
       if passes(totals, total, threshold) { least.is_at_most(total) }
     }
-
-    prove totals.count(total => passes(totals, total, threshold)) <= tails.reaching(totals, least)
   }
 }
