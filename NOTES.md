@@ -13,6 +13,8 @@
 4. No fault is declared unless its exact chance passes the threshold, adjusted for every test in the report.
 5. Sound forecasts are accused no more often than the user allowed, however many airports there are.
 6. No row is dropped or misread silently.
+7. What's printed after "at most" is never below the exact chance, and up to nine forecasts never need it.
+8. "No" is never said of a test that no choice of observed winds could have passed, nor "can't tell" of one that some choice could.
 
 ## Other rules
 - Airports are reported in alphabetical order, in capitals, and `egll` is the same as `EGLL`. Column names and missing marks ignore case too, and spaces around a cell are dropped.

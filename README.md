@@ -52,15 +52,24 @@ With some twenty forecasts or more, cases of many different sizes or ties can ma
 Four dozen cases take under two seconds, even with 50 forecasts, and a year of 8 forecasts about half a second. A year of 50 forecasts, with many missing, is slow: one such run was stopped after 100 seconds, at a gigabyte of memory.
 
 ## What's proved
-These hold for every input on which the calculation finishes.
-- A case has one more rank than it has forecasts, and the wind's place counts just those that are below it or equal to it.
-- A case's shares of the histogram add up to exactly one. With a bin for each of its ranks, tied ranks get equal shares and the rest get none.
-- A tied wind scores the mean of what its ranks would score alone.
-- Given what each value would score, a chance equals the count of all the ways, or is no smaller if it's marked as a bound. It's never zero.
-- A fault is declared only if that exact chance is at most alpha over four tests an airport. If the chance is that small, and isn't a bound, the fault is declared.
+These start from each airport's cases, once they've been read, and end at the exact fractions that the report prints. They hold for every input on which the calculation finishes.
+- **Weight.** Each case adds exactly one to the histogram, so its weights add up to the number of cases. It has the fullest case's ranks, and each rank's weight is the sum of the cases' shares of it. A case of that size gives equal shares to the ranks that its wind ties for, and none to the rest.
+- **Scores.** A case has one more rank than it has forecasts, and a tied wind scores the mean of what its ranks would score alone.
+- **Chance.** A chance that isn't marked as a bound is exactly the share of all the ways of choosing the observed winds that score as much as was seen. It's never zero.
+- **Bounds.** A bound is no smaller than the exact chance, and no larger than the chance would be if Seen were lower by 1/2520, or 0.04 of a percentage point.
+- **When there's no bound.** However many cases there are:
+  - With up to nine forecasts, all four chances are exact.
+  - The two for leaning are exact if the airport's cases all have the same number of forecasts, up to 2,519.
+  - The two for extremes are exact if no more than ten of a case's values are the same.
+- **Found.** Every airport gets all four tests, at a threshold of alpha over four tests an airport. A fault is declared only if its exact chance passes that, and always if its chance passes and isn't a bound. A test says `can't tell` only if no choice of observed winds would have passed, and `no` only if some choice would have.
+- **False alarms.** In any one test, the share of those choices whose exact chance passes is at most the threshold. The odds are the same whichever of a case's values was the observed one.
+- **Rounding.** A chance is rounded to the nearest three digits, and a bound is rounded up.
 
 ## What's only tested
-- Reading the file, adding up the histogram, Seen and Expected, `can't tell`, and the printed report with its rounding.
-- Passing each case's scores to the count. Chances are compared with two plain models, one in Stet and one in Python.
-- That sound forecasts are accused no more often than alpha, by trying every reshuffling of small samples.
-- That samples of the usual size are counted exactly, and how close a bound is.
+- Reading the file and `--alpha`: that every row is a case or is listed, that each wind is read as written, and that a missing one isn't a calm.
+- Seen, Expected, and writing the report, which includes its headlines, putting each number in its place and rounding all but the chances. test/reference.py compares these with a plain calculation in Python.
+- That the whole report, with all its tests together, accuses sound forecasts no more often than alpha. This tries every reshuffling of small samples.
+- That four dozen larger cases with gaps are still counted exactly, on samples of 16 and 30 forecasts, and that a bound is within 3% of the exact chance, on one sample.
+- That a run finishes, without a panic. The scripts try up to 365 cases, and up to 60 forecasts.
+
+Overflow and indexes that aren't proved safe are checked at run time, and would stop the run with no report.
