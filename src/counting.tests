@@ -1,3 +1,5 @@
+import tasks
+
 type Gain = Int where -6 <= it <= 6
 type Scale = Int where 1 <= it <= 6
 
@@ -41,4 +43,13 @@ test "a count that needs too many totals is given up" {
   coins: List<Draw> = List.filled(10, [-1, 1])
   expect count_ways(coins, max_totals: 2) is none
   expect count_ways(coins, max_totals: 6)?.to_int() == 638
+}
+
+test "a count is given up before its totals fill the memory" {
+  // The first draw is within the limit, and the second would make a million totals.
+  close: Draw = List.filled_by(1000, gain => gain)
+  apart: Draw = close.map(gain => 1000 * gain + gain % 2)
+  draws: List<Draw> = [close, apart, [1, -1_000_000]]
+  count = tasks.isolated(limits: tasks.Limits { memory: 4 << 20 }, () => count_ways(draws, 1000))
+  expect count is none
 }
