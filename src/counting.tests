@@ -2,6 +2,8 @@ import tasks
 
 type Gain = Int where -6 <= it <= 6
 type Scale = Int where 1 <= it <= 6
+type Width = Int where 1 <= it <= 300
+type Stride = Int where 1 <= it <= 100_000
 
 // Tries every way, one at a time.
 fn count_by_hand(draws: [Draw], total: Int) -> Int {
@@ -52,4 +54,17 @@ test "a count is given up before its totals fill the memory" {
   draws: List<Draw> = [close, apart, [1, -1_000_000]]
   count = tasks.isolated(limits: tasks.Limits { memory: 4 << 20 }, () => count_ways(draws, 1000))
   expect count is none
+}
+
+test "a count's memory goes by its limit, however wide the draws are" (
+  shapes: List<(Width, Stride)>,
+  max_totals: Width,
+) {
+  // The odd gains are moved by one, so that no common step lets the totals merge.
+  draws: List<Draw> = shapes.first_items(6).map(((width, stride)) => {
+    List.filled_by(width, index => (index - width / 2) * stride + index % 2)
+  })
+
+  memory = 200_000 + 1000 * max_totals
+  _ = tasks.isolated(limits: tasks.Limits { memory }, () => count_ways(draws, max_totals))
 }
