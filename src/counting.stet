@@ -14,6 +14,13 @@ data Repeat { gain: Int, count: Int }
 // What some draws can add up to. Each total is a multiple of `step`, from `low` to `high`.
 data Reach { low: Int, high: Int, step: Int }
 
+spec fn Reach.describes(self, draws: [Draw]) -> Bool {
+  @low == draws.sum(lowest)
+    and @high == draws.sum(highest)
+    and @step >= 1
+    and every draw in draws { divides_all(@step, draw) }
+}
+
 // The number of ways to pick one gain from each draw that take `total` to zero or more.
 pub spec fn ways_from(draws: [Draw], total: Int) -> Int {
   decreases draws.size
@@ -40,8 +47,7 @@ pub fn count_ways(draws: [Draw], max_totals: Int? = none) -> Integer? {
 
     rest = ordered[at + 1..]
     prove ordered[at..] == [draw] + rest
-    distribution = merged(after_draw(distribution, draw, proof_only(rest)), rest)
-    if max_totals is some(limit) and distribution.size > limit { return none }
+    distribution = try after_draw(distribution, draw, rest, max_totals)
   }
 
   var count = Integer.from_int(0)
@@ -54,11 +60,18 @@ pub fn count_ways(draws: [Draw], max_totals: Int? = none) -> Integer? {
   count
 }
 
-fn after_draw(before: Distribution, draw: Draw, rest: ProofOnly<List<Draw>>) -> Distribution {
-  claim ways_left(result.entry_list(), rest) == ways_left(before.entry_list(), [draw] + rest)
+// Totals are merged as they're made, and the limit is checked on the way, since one draw can
+// multiply them by its number of gains.
+fn after_draw(before: Distribution, draw: Draw, rest: [Draw], max_totals: Int?) -> Distribution? {
+  claim if result is some(next) {
+    ways_left(next.entry_list(), rest) == ways_left(before.entry_list(), [draw] + rest)
+  }
+
+  claim if max_totals is none { result is not none }
 
   var after = Distribution()
-  repeats = count_repeats(draw, rest)
+  repeats = count_repeats(draw, proof_only(rest))
+  reach = reach_of(rest)
   for total, ways in before {
     invariant ways_left(after.entry_list(), rest) + ways_left(_rest.entry_list(), [draw] + rest)
       == ways_left(before.entry_list(), [draw] + rest)
@@ -68,8 +81,12 @@ fn after_draw(before: Distribution, draw: Draw, rest: ProofOnly<List<Draw>>) -> 
       invariant ways_left(after.entry_list(), rest)
         == earlier + ways.value() * repeated_ways(repeats[..at], rest, total)
 
-      add_ways(edit after, total + repeat.gain, ways.mul_int(repeat.count), rest)
+      if merged(total + repeat.gain, reach, rest) is some(kept) {
+        add_ways(edit after, kept, ways.mul_int(repeat.count), proof_only(rest))
+      }
     }
+
+    if max_totals is some(limit) and after.size > limit { return none }
   }
 
   after
@@ -110,32 +127,26 @@ fn add_ways(
   }
 }
 
-// Merges the totals that the remaining draws can't tell apart, and drops those that can't get back
-// to zero. Without this, a few dozen draws could make billions of totals.
-fn merged(distribution: Distribution, rest: [Draw]) -> Distribution {
-  claim ways_left(result.entry_list(), rest) == ways_left(distribution.entry_list(), rest)
+// Returns one total for all those that the remaining draws can't tell apart, or none if it can't
+// get back to zero. Without this, a few dozen draws could make billions of totals.
+fn merged(total: Int, reach: Reach, rest: [Draw]) -> Int? {
+  proved require reach.describes(rest)
+  claim ways_from(rest, total) == if result is some(kept) { ways_from(rest, kept) } else { 0 }
 
-  reach = reach_of(rest)
-  var kept = Distribution()
-  for total, ways in distribution {
-    if total + reach.high < 0 {
-      proof too_far_behind(rest, total)
-      continue
-    }
-
-    capped = min(total, -reach.low)
-    proof safely_ahead(rest, total, capped)
-    excess = capped.floor_mod(reach.step)
-    proof within_a_step(rest, reach.step, capped - excess, excess)
-    add_ways(edit kept, capped - excess, ways, proof_only(rest))
+  if total + reach.high < 0 {
+    proof too_far_behind(rest, total)
+    return none
   }
 
-  kept
+  capped = min(total, -reach.low)
+  proof safely_ahead(rest, total, capped)
+  excess = capped.floor_mod(reach.step)
+  proof within_a_step(rest, reach.step, capped - excess, excess)
+  capped - excess
 }
 
 fn reach_of(draws: [Draw]) -> Reach {
-  claim result.low == draws.sum(lowest) and result.high == draws.sum(highest)
-  claim result.step >= 1 and every draw in draws { divides_all(result.step, draw) }
+  claim result.describes(draws)
 
   var step = 0
   for at, draw in draws {
