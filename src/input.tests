@@ -130,3 +130,8 @@ test "damaged input is read or refused, and never panics" (position: u8, new_byt
   if new_byte is some(byte) { text[index] = byte } else { text.truncate(index) }
   _ = refusal(text.utf8_lossy())
 }
+
+test "ditto marks don't give one airport's winds to another" {
+  text = "airport,date,observed,a\nEGLL,1 May,1,2\nEGPB,\",3,4\nEGPH,\",5,6\n"
+  expect refusal(text) == "3: a quoted cell seems to run on into another row"
+}
