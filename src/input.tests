@@ -135,3 +135,30 @@ test "ditto marks don't give one airport's winds to another" {
   text = "airport,date,observed,a\nEGLL,1 May,1,2\nEGPB,\",3,4\nEGPH,\",5,6\n"
   expect refusal(text) == "3: a quoted cell seems to run on into another row"
 }
+
+table Label | typed: Str        | is_stray: Bool {
+  plain     | "1 May"           | false
+  quoted    | "\"May 1, 2026\"" | false
+  two_lines | "\"gusty,\nwet\"" | false
+  ditto     | "\""              | true
+  opened    | "\"1 May"         | true
+  closed    | "1 May\""         | true
+}
+
+test "whatever quotes the labels have, each row is read as written or the file is refused" (
+  rows: List<(Label, Label)>,
+) {
+  labels = rows.first_items(4)
+  var text = "airport,date,observed,case,a,b,c\n", expected = List<Case>()
+  for wind, (date, case) in labels {
+    text.add("X,{date.typed},{wind},{case.typed},{wind},1,2\n")
+    expected.push(Case { observed: wind, forecasts: [wind, 1, 2] })
+  }
+
+  sample = parse(text) catch _ {
+    expect labels.any(((date, case)) => date.is_stray or case.is_stray)
+    return
+  }
+
+  expect sample.airports.flat_map(airport => copy airport.cases) == expected
+}
