@@ -37,12 +37,14 @@ pub fn parse(text: Str) -> Sample {
 
 fn read_rows(text: Str) -> Sample {
   var reader = csv.named_reader(text, ',')
+  refuse_joined_rows(reader.names, reader.line)
   reader.rename_columns(name => unicode.trim(name).lower_ascii())
   columns = find_columns(reader.names, reader.line)
 
   var cases = Map<Text, List<Case>>(), left_out = List<LeftOut>()
   while reader.next() {
     line = reader.line
+    refuse_joined_rows(reader.row, line)
     airport = unicode.upper(unicode.trim(reader.row[columns.airport]))
     if airport.is_empty() { fail Invalid { line, reason: "the airport is blank" } }
 
@@ -59,6 +61,14 @@ fn read_rows(text: Str) -> Sample {
   airports.sort_by(airport => airport.name[..])
   forecast_columns: List<Text> = columns.forecasts.map(column => copy reader.names[column])
   Sample { forecast_columns, airports, left_out }
+}
+
+// Two stray quotes, such as ditto marks, make one cell of all that's between them. If that joins
+// rows into one of the right length, its cells hold a line break and a whole row's commas.
+fn refuse_joined_rows(cells: [Text], line: Int) {
+  if cells.any(cell => cell.has('\n')) and cells.sum(cell => cell.count(",")) >= cells.size - 1 {
+    fail Invalid { line, reason: "a quoted cell seems to run on into another row" }
+  }
 }
 
 fn find_columns(names: [Text], line: Int) -> Columns {

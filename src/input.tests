@@ -134,6 +134,8 @@ test "damaged input is read or refused, and never panics" (position: u8, new_byt
 test "ditto marks don't give one airport's winds to another" {
   text = "airport,date,observed,a\nEGLL,1 May,1,2\nEGPB,\",3,4\nEGPH,\",5,6\n"
   expect refusal(text) == "3: a quoted cell seems to run on into another row"
+  expect refusal("airport,observed,\",a\nX,1,\",2\nX,3,4,5\n")
+    == "1: a quoted cell seems to run on into another row"
 }
 
 table Label | typed: Str        | is_stray: Bool {
