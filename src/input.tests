@@ -164,3 +164,12 @@ test "whatever quotes the labels have, each row is read as written or the file i
 
   expect sample.airports.flat_map(airport => copy airport.cases) == expected
 }
+
+test "an airport isn't split by an invisible character, or by how an accent was typed" {
+  sample = parse("airport,observed,a\nZürich,1,2\nZu\u{308}rich,1,2\nZürich\u{200b},1,2\n")
+  expect sample.airports.map(airport => copy airport.name) == ["ZÜRICH"]
+}
+
+test "an invisible character doesn't turn the dates into forecasts" {
+  expect parse("airport,observed,a,date\u{200b}\nX,1,2,20261101\n").forecast_columns == ["a"]
+}
