@@ -173,3 +173,44 @@ test "an airport isn't split by an invisible character, or by how an accent was 
 test "an invisible character doesn't turn the dates into forecasts" {
   expect parse("airport,observed,a,date\u{200b}\nX,1,2,20261101\n").forecast_columns == ["a"]
 }
+
+// The ways to change a name that a reader would ignore, or couldn't see.
+type Retyping = capitals | split_accents | padded | wide_spaces | hidden(Invisible, position: u8)
+
+table Invisible    | typed: Str {
+  soft_hyphen      | "\u{ad}"
+  zero_width_space | "\u{200b}"
+  direction_mark   | "\u{200e}"
+  word_joiner      | "\u{2060}"
+  byte_order_mark  | "\u{feff}"
+}
+
+fn retyped(name: Str, changes: [Retyping]) -> Text {
+  var typed: Text = name
+  for change in changes.first_items(4) {
+    typed = match change {
+      :capitals => unicode.upper(typed)
+      :split_accents => unicode.nfd(typed)
+      :padded => "\u{a0}{typed}\t"
+      :wide_spaces => typed.replace(" ", "\u{a0} ")
+      :hidden(invisible, position) => {
+        start = typed.first_bytes(Int(position) % (typed.size + 1))
+        "{start}{invisible.typed}{typed[start.size..]}"
+      }
+    }
+  }
+
+  typed
+}
+
+test "how the names are typed makes no difference to what's read" (
+  in_header: List<Retyping>,
+  in_row: List<Retyping>,
+) {
+  columns: List<Text> = ["airport", "date", "observed", "prévision 1"]
+  header = columns.map(name => retyped(name, in_header)).join(",")
+  sample = parse("{header}\nSão Tomé,1,2,3\n{retyped("São Tomé", in_row)},4,5,6\nSao Tome,7,8,9")
+  expect sample.forecast_columns == ["prévision 1"]
+  expect sample.airports.map(airport => (copy airport.name, airport.cases.size))
+    == [("SAO TOME", 1), ("SÃO TOMÉ", 2)]
+}
