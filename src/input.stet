@@ -38,14 +38,14 @@ pub fn parse(text: Str) -> Sample {
 fn read_rows(text: Str) -> Sample {
   var reader = csv.named_reader(text, ',')
   refuse_joined_rows(reader.names, reader.line)
-  reader.rename_columns(name => unicode.trim(name).lower_ascii())
+  reader.rename_columns(name => plain_name(name))
   columns = find_columns(reader.names, reader.line)
 
   var cases = Map<Text, List<Case>>(), left_out = List<LeftOut>()
   while reader.next() {
     line = reader.line
     refuse_joined_rows(reader.row, line)
-    airport = unicode.upper(unicode.trim(reader.row[columns.airport]))
+    airport = unicode.nfc(unicode.upper(plain_name(reader.row[columns.airport])))
     if airport.is_empty() { fail Invalid { line, reason: "the airport is blank" } }
 
     observation = read_wind(reader, columns.observed)
@@ -69,6 +69,16 @@ fn refuse_joined_rows(cells: [Text], line: Int) {
   if cells.any(cell => cell.has('\n')) and cells.sum(cell => cell.count(",")) >= cells.size - 1 {
     fail Invalid { line, reason: "a quoted cell seems to run on into another row" }
   }
+}
+
+// Returns a name in lower case, with one spelling for all the ways of typing it that look alike.
+fn plain_name(typed: Str) -> Text {
+  var visible = ""
+  for char in typed.chars {
+    if not unicode.is_default_ignorable(char) { visible.push_char(char) }
+  }
+
+  unicode.name_key(unicode.words(visible).join(" "))
 }
 
 fn find_columns(names: [Text], line: Int) -> Columns {
