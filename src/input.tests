@@ -214,3 +214,7 @@ test "how the names are typed makes no difference to what's read" (
   expect sample.airports.map(airport => (copy airport.name, airport.cases.size))
     == [("SAO TOME", 1), ("SÃO TOMÉ", 2)]
 }
+
+test "a missing airport isn't an airport called NA" {
+  expect refusal("airport,observed,a\nEGLL,1,2\nNA,3,4\n") == "3: the airport is blank"
+}
