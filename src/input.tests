@@ -218,3 +218,15 @@ test "how the names are typed makes no difference to what's read" (
 test "a missing airport isn't an airport called NA" {
   expect refusal("airport,observed,a\nEGLL,1,2\nNA,3,4\n") == "3: the airport is blank"
 }
+
+test "a mark for a missing cell means the same as a blank, in any column" {
+  column = each(0..5)
+  var cells: List<Text> = ["X", "1 May", "1", "2", "3"]
+  cells[column] = ""
+  blank = "airport,date,observed,a,b\n{cells.join(",")}"
+  cells[column] = each("M", "m", "NA", " na ", "\"NA\"")
+  marked = "airport,date,observed,a,b\n{cells.join(",")}"
+
+  expect refusal(marked) == refusal(blank)
+  if refusal(blank) == "accepted" { expect parse(marked) == parse(blank) }
+}
