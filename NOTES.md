@@ -19,7 +19,7 @@
 ## Other rules
 - Airports are reported in alphabetical order, in capitals, and `egll` is the same as `EGLL`. Column names and missing marks ignore case too, and spaces around a cell are dropped.
 - In the name of an airport or a column, invisible characters are dropped, a run of spaces is one space, and it doesn't matter how an accent was typed. The accent itself counts.
-- A mistake anywhere in the file stops the run, with its line and no report. That includes a negative or fractional wind, a blank airport, a row of the wrong length, and a column with no name or a repeated one.
+- A mistake anywhere in the file stops the run, with its line and no report. That includes a negative or fractional wind, an airport that's blank, `M` or `NA`, a row of the wrong length, and a column with no name or a repeated one.
 - A quoted label may span lines. But if its row's cells also hold as many commas as a row has, that's a mistake, since stray quotes such as ditto marks may have joined two rows.
 - A wind has no upper limit, so a code such as 999 is read as knots and not as missing.
 - Rows that repeat each other are separate cases.

@@ -46,7 +46,7 @@ fn read_rows(text: Str) -> Sample {
     line = reader.line
     refuse_joined_rows(reader.row, line)
     airport = unicode.nfc(unicode.upper(plain_name(reader.row[columns.airport])))
-    if airport.is_empty() { fail Invalid { line, reason: "the airport is blank" } }
+    if is_missing(airport) { fail Invalid { line, reason: "the airport is missing" } }
 
     observation = read_wind(reader, columns.observed)
     forecasts = columns.forecasts.filter_map(column => read_wind(reader, column))
@@ -103,10 +103,12 @@ fn find_columns(names: [Text], line: Int) -> Columns {
   }
 }
 
+fn is_missing(cell: Str) -> Bool { missing_marks.has(cell.lower_ascii()) }
+
 // Returns none if the cell is marked as missing.
 fn read_wind(reader: csv.Reader, column: Int) -> Knots? {
   cell = unicode.trim(reader.row[column])
-  if missing_marks.has(cell.lower_ascii()) { return none }
+  if is_missing(cell) { return none }
 
   if cell.to_int() is some(number) and Knots.of(number) is some(knots) { return knots }
 

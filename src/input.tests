@@ -46,7 +46,7 @@ test "a header needs an airport, an observation and a forecast" {
 
 test "a file that could be misread is refused" {
   expect refusal(",airport,observed,a\n0,X,1,2") == "1: column 1 has no name"
-  expect refusal("airport,observed,a\n ,1,2") == "2: the airport is blank"
+  expect refusal("airport,observed,a\n ,1,2") == "2: the airport is missing"
   expect refusal("airport,observed,a,A\nX,1,2,3") == "1: {csv.ErrorKind.duplicate_column.message()}"
   expect refusal("airport,observed,a,b\n{each("X,1,2", "X,1,2,3,4")}")
     == "2: {csv.ErrorKind.wrong_cell_count.message()}"
@@ -216,7 +216,7 @@ test "how the names are typed makes no difference to what's read" (
 }
 
 test "a missing airport isn't an airport called NA" {
-  expect refusal("airport,observed,a\nEGLL,1,2\nNA,3,4\n") == "3: the airport is blank"
+  expect refusal("airport,observed,a\nEGLL,1,2\nNA,3,4\n") == "3: the airport is missing"
 }
 
 test "a mark for a missing cell means the same as a blank, in any column" {
