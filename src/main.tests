@@ -83,9 +83,13 @@ test "bad input gets a reason and no report" with scenarios {
       stderr: "windrank: no row has both an observed wind and a forecast\n",
     }
 
-    scenarios.write_file("latin.csv", [0xe9])
+    scenarios.write_file("latin.csv", concat([
+      "airport,observed,a\nX,1,2\nZ",
+      [0xfc],
+      "rich,3,4\n",
+    ]))
     expect run_command("latin.csv")
-      == CommandResult { exit_code: 1, stderr: "windrank: the input isn't UTF-8 text\n" }
+      == CommandResult { exit_code: 1, stderr: "windrank: line 3: the input isn't UTF-8 text\n" }
     expect run_command("x")
       == CommandResult { exit_code: 2, stderr: "windrank: \"x\": no such file or folder\n" }
   })
