@@ -95,6 +95,25 @@ test "bad input gets a reason and no report" with scenarios {
   })
 }
 
+type RowCount = Int where 0 <= it <= 5
+
+test "any stray byte in a wind is reported with its line" (
+  stray: u8,
+  before: RowCount,
+  after: RowCount,
+) with scenarios {
+  if stray.is_digit() { return }  // That's just another wind.
+
+  row = "Zürich,1,2\n"
+  start = "airport,observed,a\n{row.repeat(before)}X,1"
+  with_tool(() => {
+    scenarios.write_file("damaged.csv", concat([start, [stray], "2,3\n", row.repeat(after)]))
+    run = run_command("damaged.csv")
+    expect run.exit_code == 1 and run.stdout == ""
+    expect run.stderr.starts_with("windrank: line {before + 2}: ")
+  })
+}
+
 test "names can't send control characters to the terminal" with scenarios {
   with_tool(() => {
     run = run_command("", input: "airport,observed,a\u{1b}\nX\u{1b},1,2\nY\u{1b},,2\n")
