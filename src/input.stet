@@ -29,7 +29,13 @@ data Columns { airport: Int, observed: Int, forecasts: List<Int> }
 const label_columns: List<Text> = ["case", "date", "time"]
 const missing_marks: List<Text> = ["", "m", "na"]
 
-pub fn parse(text: Str) -> Sample {
+pub fn parse(bytes: [u8]) -> Sample {
+  text = bytes.utf8() else {
+    invalid_at = bytes.find_invalid_utf8() else panic("the bytes aren't UTF-8")
+    line = 1 + bytes[..invalid_at].count(byte => byte == '\n')
+    fail Invalid { line, reason: "the input isn't UTF-8 text" }
+  }
+
   read_rows(text) catch csv.ParseError(problem) {
     fail Invalid { line: problem.line, reason: "{problem.kind.message()}" }
   }

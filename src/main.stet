@@ -22,8 +22,7 @@ type Failure = bad_input(Text) | read_failed(Text) | write_failed(Text)
 
 fn read_sample(file: cli.FileOrDash?) -> input.Sample {
   bytes = io.reader_or_stdin(file?.path()).read_all() catch e { fail Failure.read_failed("{e}") }
-  text = bytes.utf8() else fail Failure.bad_input("the input isn't UTF-8 text")
-  sample = input.parse(text) catch e { fail Failure.bad_input("line {e.line}: {e.reason}") }
+  sample = input.parse(bytes) catch e { fail Failure.bad_input("line {e.line}: {e.reason}") }
   if sample.airports.is_empty() {
     fail Failure.bad_input("no row has both an observed wind and a forecast")
   }
