@@ -24,3 +24,13 @@ test "a bound is marked in its own row, rounded up and explained" {
   expect bounded.contains("  at most 0.00782  YES\n") and bounded.count("  at most ") == 1
   expect bounded.ends_with(bound_note)
 }
+
+fn report_on(take cases: List<Case>) -> Text {
+  airports: List<Airport> = [Airport { name: "X", cases }]
+  render(Sample { forecast_columns: ["a"], airports, left_out: [] }, verdict.judge(airports, 0.05))
+}
+
+test "someone with one forecast is told that it takes two to test the width" {
+  report = report_on(List.filled(100, Case { observed: 9, forecasts: [5] }))
+  expect report.contains("can't tell") and report.contains("two forecasts")
+}
