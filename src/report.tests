@@ -1,3 +1,4 @@
+import ./faults { SmallCase }
 import ./input { Airport }
 import ./ranks { Case }
 
@@ -33,4 +34,17 @@ fn report_on(take cases: List<Case>) -> Text {
 test "someone with one forecast is told that it takes two to test the width" {
   report = report_on(List.filled(100, Case { observed: 9, forecasts: [5] }))
   expect report.contains("can't tell") and report.contains("two forecasts")
+}
+
+test "doing what the note advises lets every test tell" (small: SmallCase) {
+  var case = faults.case_of(small, 4), count = 1
+  advice = report_on([case]).replace("\n", " ")
+  if advice.contains("two forecasts") and case.forecasts.size < 2 { case.forecasts.push(0) }
+  if advice.contains("fewer ties") {
+    for index, edit forecast in case.forecasts { forecast = case.observed + index + 1 }
+  }
+
+  if advice.contains("more cases") { count = 48 }
+
+  expect not report_on(List.filled(count, case)).contains("can't tell")
 }
