@@ -35,7 +35,8 @@ test "a report shows shared ties, missing forecasts and rows that were left out"
       too wide     avoids the extremes    22.2%     33.3%  0.875   can't tell
 
     "can't tell": even the most one-sided ranks in these cases would not pass the threshold, so the
-    fault isn't ruled out. That takes more cases, or fewer ties.
+    fault isn't ruled out. That takes more cases or fewer ties, and for "too narrow" and "too wide",
+    at least two forecasts in a case.
 
     """
   with_tool(() => {

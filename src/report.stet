@@ -11,7 +11,8 @@ const longest_bar = 40
 
 const untestable_note = """
   "can't tell": even the most one-sided ranks in these cases would not pass the threshold, so the
-  fault isn't ruled out. That takes more cases, or fewer ties.
+  fault isn't ruled out. That takes more cases or fewer ties, and for "too narrow" and "too wide",
+  at least two forecasts in a case.
 
   """
 
