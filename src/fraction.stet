@@ -174,15 +174,30 @@ pub fn Fraction.to_fixed(self, places: Int) -> Text {
 pub data Significant { digits: Int, places: Int } where 100 <= digits <= 999 and places >= 2
 
 // How far the number is above `exact`, in units of its last digit over `exact.bottom()`.
-pub spec fn Significant.excess_over(self, exact: Fraction) -> Int {
+spec fn Significant.excess_over(self, exact: Fraction) -> Int {
   @digits * exact.bottom() - exact.top() * pow10(@places)
+}
+
+// How many of the steps down to the number before this one make a unit of its last digit. Before
+// 1.00 comes 0.999, and not 0.99.
+spec fn Significant.steps_below(self) -> Int {
+  if @digits == 100 { 10 } else { 1 }
+}
+
+pub spec fn Significant.is_nearest_to(self, exact: Fraction) -> Bool {
+  excess = @excess_over(exact)
+  -exact.bottom() < 2 * excess and 2 * excess * @steps_below() <= exact.bottom()
+}
+
+pub spec fn Significant.is_ceiling_of(self, exact: Fraction) -> Bool {
+  0 <= @excess_over(exact) * @steps_below() < exact.bottom()
 }
 
 // Rounds a fraction above 0 and up to 1 to three significant digits.
 pub fn Fraction.to_significant(self, rounding: Round = :half_up) -> Significant {
   require @numerator.sign() > 0, @is_at_most(Fraction(1))
-  claim if rounding is :ceiling { 0 <= result.excess_over(self) < @bottom() }
-  claim if rounding is :half_up { -@bottom() < 2 * result.excess_over(self) <= @bottom() }
+  claim if rounding is :ceiling { result.is_ceiling_of(self) }
+  claim if rounding is :half_up { result.is_nearest_to(self) }
 
   var scaled = @times(100), places = 2
   while not Fraction(100).is_at_most(scaled) {

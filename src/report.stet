@@ -95,11 +95,10 @@ fn chance_text(chance: Chance) -> Text {
 }
 
 fn rounded_chance(chance: Chance) -> Significant {
-  spec bottom = chance.value.bottom()
-  claim if chance.is_exact { -bottom < 2 * result.excess_over(chance.value) <= bottom }
+  claim if chance.is_exact { result.is_nearest_to(chance.value) }
 
   // What's printed after "at most" is never below the bound.
-  claim if not chance.is_exact { 0 <= result.excess_over(chance.value) < bottom }
+  claim if not chance.is_exact { result.is_ceiling_of(chance.value) }
 
   chance.value.to_significant(if chance.is_exact { :half_up } else { :ceiling })
 }
