@@ -197,3 +197,6 @@ SIZES = [11, 13, 17, 19, 23, 29, 31, 37, 41, 43, 47, 53, 59, 61]
 for observed in ([4, 5, 6], [5, 6], [6]):
     cases = [[rng.choice(observed), 4, 6] + [5] * (size - 3) for size in SIZES]
     check_report({"RAGGED": cases}, bounds=["biased low", "biased high"])
+
+# A year of cases, at the strictest alpha that can be given.
+check_report({"YEAR": [make_case(9, 1, 1, 3) for _ in range(365)]}, "0.000000001")
