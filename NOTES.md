@@ -4,7 +4,11 @@
 - **What measures leaning and extremes?** The spec names them but gives no formulas. Leaning is the wind's mean position among each case's own ranks. Extremes is the weight that falls on each case's lowest and highest rank.
 - **Which adjustment, and which threshold?** Bonferroni's, over four tests for each airport that has a case, from 0.05 unless the user gives another. A chance that equals the threshold passes it.
 - **Should a bias hide "too narrow"?** A strong bias also puts the wind at an extreme. Both faults are reported, since each passed its own test.
-- **What if the exact count is out of reach?** Large sets of forecasts with many different gaps or ties can make astronomically many totals. The program then reports a marked upper bound and doesn't refuse. Rule 4 still holds, but a fault very near the threshold may be missed.
+- **What if the exact count is out of reach?** Large sets of forecasts with many different gaps or ties can make astronomically many totals. The program then reports a marked upper bound and doesn't refuse. Rule 4 still holds, but a fault very near the threshold may be missed. This can happen with two dozen cases of 16 forecasts, which the spec might call a small sample.
+- **Should a code such as 999 be refused?** A wind has no upper limit, so it's read as knots. With 999 for one of EGLL's forecasts, the example says "too wide" of sound forecasts. The alternative is to refuse winds above a limit that the office chooses.
+- **Should forecast columns have to be named as such?** Any unknown column is a forecast, and is listed in the report's first line. Adding a `lead` column of 24s to the example makes two airports "too wide". The alternative is to require a prefix or an option.
+- **Should a repeated row be refused?** It's a separate case, even with the same airport and date, so a file that's pasted in twice overstates its evidence. The alternative is to refuse rows whose airport and labels repeat.
+- **Is a year of a large ensemble needed?** The spec says a few dozen cases, and README.md gives the minutes that a year can take. The alternative is a quicker bound for large samples, in place of some chances that are now exact.
 
 ## Rules that must always hold
 1. Each case weighs exactly one, shared equally among the ranks that the wind ties for.
@@ -21,8 +25,6 @@
 - In the name of an airport or a column, invisible characters are dropped, a run of spaces is one space, and it doesn't matter how an accent was typed. The accent itself counts.
 - A mistake anywhere in the file stops the run, with its line and no report. That includes a negative or fractional wind, an airport that's blank, `M` or `NA`, a row of the wrong length, and a column with no name or a repeated one.
 - A quoted label may span lines. But if its row's cells also hold as many commas as a row has, that's a mistake, since stray quotes such as ditto marks may have joined two rows.
-- A wind has no upper limit, so a code such as 999 is read as knots and not as missing.
-- Rows that repeat each other are separate cases.
 - An airport whose rows were all left out gets no tests, and doesn't tighten the threshold. If that's every airport, the run fails.
 - A test that can't tell still counts toward the threshold.
 - Chances are printed to three significant digits, and a bound is rounded up. Verdicts use the unrounded fractions.

@@ -6,7 +6,7 @@ If a set of forecasts is sound, the real wind is equally likely to land in any p
     out/windrank examples/winds.csv
     out/windrank --alpha 0.01 < examples/winds.csv
 
-`--alpha` is the chance that you accept of any false alarm in the whole report, 0.05 by default. The exit code is 0 for a report, with or without faults, 1 for a mistake in the data, 2 for a wrong option or an unreadable file, and 3 if output was lost.
+`--alpha` is the chance that you accept of any false alarm in the whole report, 0.05 by default. The exit code is 0 for a report, with or without faults, 1 for a mistake in the data, 2 for a wrong option or an unreadable file, 3 if the report couldn't be written, and 141 if its pipe was closed, as by `head`.
 
 ## The input
 A CSV file with a row for each case, and winds in whole knots. The example's are made up.
@@ -16,7 +16,7 @@ A CSV file with a row for each case, and winds in whole knots. The example's are
     EGLL,2026-11-06,8,6,6,9,5,,10
 
 - `airport` and `observed` are required. `case`, `date` and `time` are for your own reference. **Every other column is a forecast,** and the report's first line lists them.
-- A blank cell, `M` or `NA` is missing. A row with no observed wind, or no forecast at all, is left out and listed in the report.
+- A blank cell, `M` or `NA` is missing. A row with no observed wind, or no forecast at all, is left out and listed in the report. A row with no airport is a mistake.
 - The odds suppose that cases are independent. Winds an hour apart aren't, so use about one case a day for each airport.
 
 ## The report
@@ -43,13 +43,13 @@ This is one of the example's three airports:
 - **Weight.** Each case weighs one, shared equally among the ranks that the wind ties for. In this histogram, a case with missing forecasts has its ranks stretched to span the fullest case's.
 - **Seen** is the cases' mean score, each on its own number of ranks. For leaning high, rank r of n scores (r - 1/2) / n. For landing at the extremes, the first and last ranks score 1 and the others 0. The other two scores are 1 minus those.
 - **Chance** is how often sound forecasts would score that much or more. It counts all the ways of choosing which of each case's values was the observed one, so ties stay as they were.
-- **Found** is `YES` if the chance is at or below alpha divided by the number of tests, which is four for each airport. It's `can't tell` if no choice could have passed, as with few cases or many calms.
+- **Found** is `YES` if the chance is at or below alpha divided by the number of tests, which is four for each airport. It's `can't tell` if no choice could have passed, as with few cases or many calms. With only one forecast in each case, "too narrow" and "too wide" can never tell.
 
 "Biased low" means that the forecasts were weaker than the wind. A strong bias also puts the wind at an extreme, so correct a bias before you trust "too narrow" beside it.
 
-With some twenty forecasts or more, cases of many different sizes or ties can make too many totals to count. Such a chance is shown as `at most`. That's a true upper bound, usually within a few percent, so a fault that's found still stands.
+With some sixteen forecasts or more, even two dozen cases of many different sizes or ties can make too many totals to count. Such a chance is shown as `at most`. That's a true upper bound, so a fault that's found still stands. In trials it was usually within 2% of the exact chance, and up to 8% above it with 100 forecasts and many ties.
 
-Four dozen cases take under two seconds, even with 50 forecasts, and a year of 8 forecasts about half a second. A year of 50 forecasts, with many missing, is slow: one such run was stopped after 100 seconds, at a gigabyte of memory.
+For each airport, four dozen cases took up to 4 seconds with 50 forecasts and 11 with 100, in about 60 MB. A year of 8 forecasts takes about half a second. A year of many forecasts is slow if even a few are missing: with up to three missing, 20 forecasts took 18 seconds, and 50 took two minutes and 300 MB.
 
 ## What's proved
 These start from each airport's cases, once they've been read, and end at the exact fractions that the report prints. They hold for every input on which the calculation finishes.
@@ -66,10 +66,11 @@ These start from each airport's cases, once they've been read, and end at the ex
 - **Rounding.** A chance is rounded to the nearest three digits, and a bound is rounded up.
 
 ## What's only tested
-- Reading the file and `--alpha`: that every row is a case or is listed, that each wind is read as written, and that a missing one isn't a calm.
+- Reading the file and `--alpha`: that every row is a case or is listed, that each wind is read as written, that a missing one isn't a calm, and that a name is the same however it's typed.
 - Seen, Expected, and writing the report, which includes its headlines, putting each number in its place and rounding all but the chances. test/reference.py compares these with a plain calculation in Python.
 - That the whole report, with all its tests together, accuses sound forecasts no more often than alpha. This tries every reshuffling of small samples.
 - That four dozen larger cases with gaps are still counted exactly, on samples of 16 and 30 forecasts, and that a bound is within 3% of the exact chance, on one sample.
+- That an exact count is given up before it fills the memory.
 - That a run finishes, without a panic. The scripts try up to 365 cases, and up to 60 forecasts.
 
 Overflow and indexes that aren't proved safe are checked at run time, and would stop the run with no report.
