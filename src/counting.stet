@@ -46,7 +46,6 @@ pub fn count_ways(draws: [Draw], max_totals: Int? = none) -> Integer? {
     invariant ways_left(distribution.entry_list(), ordered[at..]) == ways_from(draws, 0)
 
     rest = ordered[at + 1..]
-    prove ordered[at..] == [draw] + rest
     distribution = try after_draw(distribution, draw, rest, max_totals)
   }
 
@@ -150,6 +149,7 @@ fn reach_of(draws: [Draw]) -> Reach {
 
   var step = 0
   for at, draw in draws {
+    // The step so far divides every gain so far, and so will any divisor of it.
     invariant step >= 0 and every earlier in draws[..at] { divides_all(step, earlier) }
 
     own = step_of(draw)

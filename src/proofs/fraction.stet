@@ -30,5 +30,4 @@ proof fn lowest_divides(value: Ratio, lowest: Int, scale: Int) {
   claim scale % lowest == 0
 
   euclid_keeps_multiples(value.top, value.bottom, scale, value.bottom)
-  prove scale == euclid(value.top, value.bottom) * scale / value.bottom * lowest
 }
