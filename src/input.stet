@@ -77,7 +77,7 @@ fn refuse_joined_rows(cells: [Text], line: Int) {
   }
 }
 
-// Returns a name in lower case, with one spelling for all the ways of typing it that look alike.
+// Returns a name in lower case and one normal form, with single spaces and nothing invisible.
 fn plain_name(typed: Str) -> Text {
   var visible = ""
   for char in typed.chars {
