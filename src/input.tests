@@ -5,9 +5,9 @@ fn refusal(text: Str) -> Text {
 
 test "cases are grouped by airport, however its name is typed" {
   sample = parse(
-    "\u{feff}Time, Observed ,A,Airport,B\r\n06Z,5,4,lfpg,6\r\n\r\n,0,1, EGLL,2\r\n,9, 8,LFPG,7"
+    "\u{feff}Time, Observed ,F1,Airport,F2\r\n06Z,5,4,lfpg,6\r\n\r\n,0,1, EGLL,2\r\n,9, 8,LFPG,7"
   )
-  expect sample.forecast_columns == ["a", "b"]
+  expect sample.forecast_columns == ["f1", "f2"]
   expect sample.airports == [
     Airport { name: "EGLL", cases: [Case { observed: 0, forecasts: [1, 2] }] },
     Airport {
@@ -18,12 +18,12 @@ test "cases are grouped by airport, however its name is typed" {
 }
 
 test "a missing forecast is not a calm" {
-  sample = parse("airport,observed,a,b,c\nX,3,0,{each("", " ", "M", "NA", "na")},4")
+  sample = parse("airport,observed,f1,f2,f3\nX,3,0,{each("", " ", "M", "NA", "na")},4")
   expect sample.airports[0].cases == [Case { observed: 3, forecasts: [0, 4] }]
 }
 
 test "rows with nothing to rank are listed" {
-  sample = parse("airport,observed,a,b\nX,,1,2\n\nY,3,,M\n")
+  sample = parse("airport,observed,f1,f2\nX,,1,2\n\nY,3,,M\n")
   expect sample.airports.is_empty()
   expect sample.left_out == [
     LeftOut { line: 2, airport: "X", gap: :observation },
@@ -33,27 +33,28 @@ test "rows with nothing to rank are listed" {
 
 test "only whole knots are winds, even in a row that would be left out" {
   cell = each("-1", "7.5", "12G20", "1e2", "calm", "99999999999999999999")
-  expect refusal("airport,observed,a\nX,{each("1", "")},{cell}")
-    == "2: expected whole knots in column \"a\", but found \"{cell}\""
-  expect refusal("airport,observed,a\nX,{cell},1")
+  expect refusal("airport,observed,f1\nX,{each("1", "")},{cell}")
+    == "2: expected whole knots in column \"f1\", but found \"{cell}\""
+  expect refusal("airport,observed,f1\nX,{cell},1")
     == "2: expected whole knots in column \"observed\", but found \"{cell}\""
 }
 
 test "a header needs an airport, an observation and a forecast" {
-  expect refusal(each("", "airport,a", "observed,a", "airport,observed,date", "X,1,2"))
+  expect refusal(each("", "airport,f1", "observed,f1", "airport,observed,date", "X,1,2"))
     == "1: expected a header with airport, observed and at least one forecast"
 }
 
 test "a file that could be misread is refused" {
-  expect refusal(",airport,observed,a\n0,X,1,2") == "1: column 1 has no name"
-  expect refusal("airport,observed,a\n ,1,2") == "2: the airport is missing"
-  expect refusal("airport,observed,a,A\nX,1,2,3") == "1: {csv.ErrorKind.duplicate_column.message()}"
-  expect refusal("airport,observed,a,b\n{each("X,1,2", "X,1,2,3,4")}")
+  expect refusal(",airport,observed,f1\n0,X,1,2") == "1: column 1 has no name"
+  expect refusal("airport,observed,f1\n ,1,2") == "2: the airport is missing"
+  expect refusal("airport,observed,f1,F1\nX,1,2,3")
+    == "1: {csv.ErrorKind.duplicate_column.message()}"
+  expect refusal("airport,observed,f1,f2\n{each("X,1,2", "X,1,2,3,4")}")
     == "2: {csv.ErrorKind.wrong_cell_count.message()}"
 }
 
 test "every row is a case or is listed" (rows: List<(Bool, u8?, u8?, u8?)>) {
-  var text = "airport,observed,a,b\n"
+  var text = "airport,observed,f1,f2\n"
   for (is_first, observed, a, b) in rows {
     cells = [observed, a, b].map(wind => wind.map(knots => "{knots}") else "")
     text.add("{if is_first { "X" } else { "Y" }},{cells.join(",")}\n")
@@ -82,8 +83,8 @@ test "every wind is read as written, for its own airport" (
   ends_in_cr: Bool,
 ) {
   // The labels hold numbers, so that one would be noticed if it were read as a forecast.
-  var lines: List<Text> = ["a,Case,observed,b,date,airport,c,time"]
-  var expected = Sample { forecast_columns: ["a", "b", "c"], airports: [], left_out: [] }
+  var lines: List<Text> = ["f1,Case,observed,f2,date,airport,f3,time"]
+  var expected = Sample { forecast_columns: ["f1", "f2", "f3"], airports: [], left_out: [] }
   var cases = List.filled(Name.all.size, List<Case>())
   for (name, is_quoted, mark, observation, (a, b, c)) in rows {
     airport = name.name.upper_ascii()
@@ -116,25 +117,25 @@ test "every wind is read as written, for its own airport" (
 test "repeated rows are separate cases, and no wind is too strong" {
   case = Case { observed: 999, forecasts: [Int.max_value(), Int.max_value()] }
   row = "X,999,{Int.max_value()},{Int.max_value()}\n"
-  expect parse("airport,observed,a,b\n{row}{row}").airports[0].cases == [case, case]
+  expect parse("airport,observed,f1,f2\n{row}{row}").airports[0].cases == [case, case]
 }
 
 test "a mistake's line counts blank lines and the lines inside a quoted cell" {
-  before = "airport,observed,a,case\n\nX,1,2,\"two\nlines\"\n"
+  before = "airport,observed,f1,case\n\nX,1,2,\"two\nlines\"\n"
   expect refusal("{before}{each("X,1,x,", ",1,2,", "X,1", "X,1,2,\"open")}").starts_with("5: ")
 }
 
 test "damaged input is read or refused, and never panics" (position: u8, new_byte: Ascii?) {
-  var text = copy "airport,date,observed,a,b\n\"X\",1 May,12,M,9\nY,,,3,4\n".bytes
+  var text = copy "airport,date,observed,f1,f2\n\"X\",1 May,12,M,9\nY,,,3,4\n".bytes
   index = Int(position) % text.size
   if new_byte is some(byte) { text[index] = byte } else { text.truncate(index) }
   _ = refusal(text.utf8_lossy())
 }
 
 test "ditto marks don't give one airport's winds to another" {
-  text = "airport,date,observed,a\nEGLL,1 May,1,2\nEGPB,\",3,4\nEGPH,\",5,6\n"
+  text = "airport,date,observed,f1\nEGLL,1 May,1,2\nEGPB,\",3,4\nEGPH,\",5,6\n"
   expect refusal(text) == "3: a quoted cell seems to run on into another row"
-  expect refusal("airport,observed,\",a\nX,1,\",2\nX,3,4,5\n")
+  expect refusal("airport,observed,\",f1\nX,1,\",2\nX,3,4,5\n")
     == "1: a quoted cell seems to run on into another row"
 }
 
@@ -151,7 +152,7 @@ test "whatever quotes the labels have, each row is read as written or the file i
   rows: List<(Label, Label)>,
 ) {
   labels = rows.first_items(4)
-  var text = "airport,date,observed,case,a,b,c\n", expected = List<Case>()
+  var text = "airport,date,observed,case,f1,f2,f3\n", expected = List<Case>()
   for wind, (date, case) in labels {
     text.add("X,{date.typed},{wind},{case.typed},{wind},1,2\n")
     expected.push(Case { observed: wind, forecasts: [wind, 1, 2] })
@@ -166,12 +167,12 @@ test "whatever quotes the labels have, each row is read as written or the file i
 }
 
 test "an airport isn't split by an invisible character, or by how an accent was typed" {
-  sample = parse("airport,observed,a\nZürich,1,2\nZu\u{308}rich,1,2\nZürich\u{200b},1,2\n")
+  sample = parse("airport,observed,f1\nZürich,1,2\nZu\u{308}rich,1,2\nZürich\u{200b},1,2\n")
   expect sample.airports.map(airport => copy airport.name) == ["ZÜRICH"]
 }
 
 test "an invisible character doesn't turn the dates into forecasts" {
-  expect parse("airport,observed,a,date\u{200b}\nX,1,2,20261101\n").forecast_columns == ["a"]
+  expect parse("airport,observed,f1,date\u{200b}\nX,1,2,20261101\n").forecast_columns == ["f1"]
 }
 
 // The ways to change a name that a reader would ignore, or couldn't see.
@@ -216,16 +217,16 @@ test "how the names are typed makes no difference to what's read" (
 }
 
 test "a missing airport isn't an airport called NA" {
-  expect refusal("airport,observed,a\nEGLL,1,2\nNA,3,4\n") == "3: the airport is missing"
+  expect refusal("airport,observed,f1\nEGLL,1,2\nNA,3,4\n") == "3: the airport is missing"
 }
 
 test "a mark for a missing cell means the same as a blank, in any column" {
   column = each(0..5)
   var cells: List<Text> = ["X", "1 May", "1", "2", "3"]
   cells[column] = ""
-  blank = "airport,date,observed,a,b\n{cells.join(",")}"
+  blank = "airport,date,observed,f1,f2\n{cells.join(",")}"
   cells[column] = each("M", "m", "NA", " na ", "\"NA\"")
-  marked = "airport,date,observed,a,b\n{cells.join(",")}"
+  marked = "airport,date,observed,f1,f2\n{cells.join(",")}"
 
   expect refusal(marked) == refusal(blank)
   if refusal(blank) == "accepted" { expect parse(marked) == parse(blank) }

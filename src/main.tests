@@ -2,7 +2,7 @@
 import server/scenarios { CommandResult, run_command, start_command }
 
 const small_file = """
-  airport,observed,a,b,c
+  airport,observed,f1,f2,f3
   EGLL,9,5,6,7
   EGLL,6,6,6,8
   EGLL,4,3,,
@@ -15,7 +15,7 @@ fn with_tool(scene: fn()) {
 
 test "a report shows shared ties, missing forecasts and rows that were left out" with scenarios {
   expected = """
-    Forecasts: a, b, c
+    Forecasts: f1, f2, f3
     Threshold: 0.05 / 4 tests = 0.0125
     Left out: line 5, BIKF, has no observed wind
 
@@ -46,7 +46,7 @@ test "a report shows shared ties, missing forecasts and rows that were left out"
 }
 
 test "faults are declared at the user's threshold" with scenarios {
-  gale = "airport,observed,a,b,c\n{"EGPB,40,20,22,25\n".repeat(7)}"
+  gale = "airport,observed,f1,f2,f3\n{"EGPB,40,20,22,25\n".repeat(7)}"
   with_tool(() => {
     usual = run_command("", input: gale).stdout
     expect usual.contains("EGPB: the forecasts look biased low and too narrow\n")
@@ -64,28 +64,28 @@ test "faults are declared at the user's threshold" with scenarios {
 test "an all-clear says if some faults couldn't have been found" with scenarios {
   even = "X,1,2,4\nX,3,2,4\nX,5,2,4\n"
   with_tool(() => {
-    few = run_command("", input: "airport,observed,a,b\n{even.repeat(2)}").stdout
+    few = run_command("", input: "airport,observed,f1,f2\n{even.repeat(2)}").stdout
     expect few.contains("X: no fault found, but 1 of 4 tests can't tell\n")
 
-    enough = run_command("", input: "airport,observed,a,b\n{even.repeat(4)}").stdout
+    enough = run_command("", input: "airport,observed,f1,f2\n{even.repeat(4)}").stdout
     expect enough.contains("X: no fault found\n") and not enough.contains("can't tell")
   })
 }
 
 test "bad input gets a reason and no report" with scenarios {
   with_tool(() => {
-    expect run_command("", input: "airport,observed,a\nX,1,2\nX,1,2.5\n") == CommandResult {
+    expect run_command("", input: "airport,observed,f1\nX,1,2\nX,1,2.5\n") == CommandResult {
       exit_code: 1,
-      stderr: "windrank: line 3: expected whole knots in column \"a\", but found \"2.5\"\n",
+      stderr: "windrank: line 3: expected whole knots in column \"f1\", but found \"2.5\"\n",
     }
 
-    expect run_command("", input: "airport,observed,a\nX,1,\n") == CommandResult {
+    expect run_command("", input: "airport,observed,f1\nX,1,\n") == CommandResult {
       exit_code: 1,
       stderr: "windrank: no row has both an observed wind and a forecast\n",
     }
 
     scenarios.write_file("latin.csv", concat([
-      "airport,observed,a\nX,1,2\nZ",
+      "airport,observed,f1\nX,1,2\nZ",
       [0xfc],
       "rich,3,4\n",
     ]))
@@ -106,7 +106,7 @@ test "any stray byte in a wind is reported with its line" (
   if stray.is_digit() { return }  // That's just another wind.
 
   row = "Zürich,1,2\n"
-  start = "airport,observed,a\n{row.repeat(before)}X,1"
+  start = "airport,observed,f1\n{row.repeat(before)}X,1"
   with_tool(() => {
     scenarios.write_file("damaged.csv", concat([start, [stray], "2,3\n", row.repeat(after)]))
     run = run_command("damaged.csv")
@@ -117,7 +117,7 @@ test "any stray byte in a wind is reported with its line" (
 
 test "names can't send control characters to the terminal" with scenarios {
   with_tool(() => {
-    run = run_command("", input: "airport,observed,a\u{1b}\nX\u{1b},1,2\nY\u{1b},,2\n")
+    run = run_command("", input: "airport,observed,f1\u{1b}\nX\u{1b},1,2\nY\u{1b},,2\n")
     expect run.exit_code == 0 and not run.stdout.has(0x1b)
   })
 }

@@ -18,7 +18,7 @@ expect_text() {
   grep -qF -- "$2" "$1" || { echo "expected '$2' in $1, but got: $(cat "$1")"; exit 1; }
 }
 
-printf 'airport,observed,a\nEGLL,7,7\n' > in
+printf 'airport,observed,f1\nEGLL,7,7\n' > in
 expect_exit 0 "$PROGRAM" in
 expect_text out '2    0.50'
 
@@ -28,7 +28,7 @@ if [ -c /dev/full ]; then
   expect_text err 'the output is incomplete'
 fi
 
-printf 'airport,observed,a\nEGLL,7,calm\n' > in
+printf 'airport,observed,f1\nEGLL,7,calm\n' > in
 expect_exit 1 "$PROGRAM" in
 expect_text err 'line 2'
 
