@@ -129,3 +129,69 @@ test "a reader that goes away ends the tool with 141" with scenarios {
     expect process.wait_for_exit(1m) == 141
   })
 }
+
+test "a column of lead times isn't ranked as a forecast" with scenarios {
+  with_tool(() => {
+    expect run_command("", input: "airport,date,lead,observed,f1,f2\nEGLL,2026-11-01,24,7,6,9\n")
+      == CommandResult {
+        exit_code: 1,
+        stderr: "windrank: line 1: column \"lead\" isn't airport, observed, case, date, time or a "
+          + "forecast such as f1. To allow other columns, name the forecasts with --forecasts\n",
+      }
+  })
+}
+
+test "--forecasts picks the forecasts out of an export" with scenarios {
+  export = """
+    airport,date,lead,observed,Control,m1,M02,mean
+    EGLL,2026-11-01,24,7,6,9,7,7.3
+    EGLL,2026-11-01,360,12,9,,10,9.5
+    EGLL,2026-11-02,24,3,4,5,2,n/a
+    """
+  expected = """
+    Forecasts: control, m1, m02
+    Threshold: 0.05 / 4 tests = 0.0125
+
+    EGLL: too little evidence to test
+      3 cases, 1 with missing forecasts
+
+      Rank  Weight
+         1    0.00
+         2    1.50  ########################################
+         3    0.75  ####################
+         4    0.75  ####################
+
+      Fault        The wind                Seen  Expected  Chance  Found
+      biased low   leans high             56.9%     50.0%  0.354   can't tell
+      biased high  leans low              43.1%     50.0%  0.688   can't tell
+      too narrow   lands at the extremes  33.3%     55.6%  0.917   can't tell
+      too wide     avoids the extremes    66.7%     44.4%  0.417   can't tell
+
+    "can't tell": even the most one-sided ranks in these cases would not pass the threshold, so the
+    fault isn't ruled out. That takes more cases or fewer ties, and for "too narrow" and "too wide",
+    at least two forecasts in a case.
+
+    """
+  with_tool(() => {
+    expect run_command("--forecasts ' M,control,m1'", input: export)
+      == CommandResult { stdout: expected }
+  })
+}
+
+test "a wrong name in --forecasts is a wrong option" with scenarios {
+  (names, reason) = each(
+    ("f,gfs", "\"gfs\" matches no column"),
+    ("f,date", "\"date\" can't be a forecast"),
+    ("Case", "\"case\" can't be a forecast"),
+    ("time", "\"time\" can't be a forecast"),
+    ("airport", "\"airport\" can't be a forecast"),
+    (" OBSERVED,f", "\"observed\" can't be a forecast"),
+    ("", "name 1 is empty"),
+    ("f,", "name 2 is empty"),
+    ("f1, \u{200b},f2", "name 2 is empty"),
+  )
+  with_tool(() => {
+    expect run_command("--forecasts '{names}'", input: "airport,date,observed,f1,f2\nEGLL,1,7,6,9")
+      == CommandResult { exit_code: 2, stderr: "windrank: --forecasts: {reason}\n" }
+  })
+}
