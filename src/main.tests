@@ -195,3 +195,67 @@ test "a wrong name in --forecasts is a wrong option" with scenarios {
       == CommandResult { exit_code: 2, stderr: "windrank: --forecasts: {reason}\n" }
   })
 }
+
+type Name = f | f1 | m | m1 | control
+
+// A column that a file may have, and the names that the ticket says will take it.
+table Heading | typed: Str | taken_by: List<Name> {
+  f           | "f"        | [:f]
+  f1          | "F1"       | [:f, :f1]
+  f10         | "f10"      | [:f, :f1]
+  m1          | " m1"      | [:m, :m1]
+  m02         | "m02"      | [:m]
+  control     | "Control"  | [:control]
+  mean        | "mean"     | []
+  suffixed    | "f1b"      | []
+  prefixed    | "ff1"      | []
+  spaced      | "f 1"      | []
+  signed      | "f+1"      | []
+  number      | "1"        | []
+  date        | "date"     | []
+  time        | "time"     | []
+}
+
+fn Heading.shown(self) -> Text { @typed.trim().lower_ascii() }
+
+// Every cell passes for a wind, so that any column would be noticed if it were ranked.
+fn file_with(names: [Text], headings: [Heading]) -> Text {
+  cells = headings.map(heading => "{Int(heading)}")
+  "airport,{names.join(",")},observed\nX,{cells.join(",")},4"
+}
+
+test "just the columns that were named are ranked, or else just the f columns" (
+  first: Heading,
+  others: List<Heading>,
+  drawn_names: List<Name>,
+) with scenarios {
+  headings = Set.of([first] + others).keys()
+  given = drawn_names.first_items(each(0..=3))
+  names: List<Name> = if given.is_empty() { [:f] } else { given }
+  option = if given.is_empty() {
+    ""
+  } else {
+    "--forecasts {given.map(name => name.name).join(",")}"
+  }
+
+  taken = headings.filter(heading => heading.taken_by.any(name => names.has(name)))
+  unknown = headings.filter(heading => not taken.has(heading) and heading is not :date | :time)
+  idle = given.filter(name => not headings.any(heading => heading.taken_by.has(name)))
+  with_tool(() => {
+    run = run_command(option, input: file_with(headings.map(heading => heading.typed), headings))
+    if idle.first() is some(name) {
+      expect run.exit_code == 2 and run.stdout == "" and run.stderr.contains("\"{name.name}\"")
+    } else if given.is_empty() and unknown.first() is some(heading) {
+      expect run.exit_code == 1 and run.stdout == "" and run.stderr.contains("--forecasts")
+      expect run.stderr.starts_with("windrank: line 1: column \"{heading.shown()}\" ")
+    } else if taken.is_empty() {
+      expect run.exit_code == 1 and run.stdout == ""
+    } else {
+      // Past its first line, the report is that of a file with no other columns.
+      plain = run_command("", input: file_with(List.filled_by(taken.size, at => "f{at}"), taken))
+      (_, some(rest)) = plain.stdout.cut('\n') else panic("there's no report")
+      listed = taken.map(heading => heading.shown()).join(", ")
+      expect run == CommandResult { stdout: "Forecasts: {listed}\n{rest}" }
+    }
+  })
+}
