@@ -6,7 +6,6 @@
 - **Should a bias hide "too narrow"?** A strong bias also puts the wind at an extreme. Both faults are reported, since each passed its own test.
 - **What if the exact count is out of reach?** Large sets of forecasts with many different gaps or ties can make astronomically many totals. The program then reports a marked upper bound and doesn't refuse. Rule 4 still holds, but a fault very near the threshold may be missed. This can happen with two dozen cases of 16 forecasts, which the spec might call a small sample.
 - **Should a code such as 999 be refused?** A wind has no upper limit, so it's read as knots. With 999 for one of EGLL's forecasts, the example says "too wide" of sound forecasts. The alternative is to refuse winds above a limit that the office chooses.
-- **Should forecast columns have to be named as such?** Any unknown column is a forecast, and is listed in the report's first line. Adding a `lead` column of 24s to the example makes two airports "too wide". The alternative is to require a prefix or an option.
 - **Should a repeated row be refused?** It's a separate case, even with the same airport and date, so a file that's pasted in twice overstates its evidence. The alternative is to refuse rows whose airport and labels repeat.
 - **Is a year of a large ensemble needed?** The spec says a few dozen cases, and README.md gives the minutes that a year can take. The alternative is a quicker bound for large samples, in place of some chances that are now exact.
 
@@ -19,13 +18,16 @@
 6. No row is dropped or misread silently.
 7. What's printed after "at most" is never below the exact chance, and up to nine forecasts never need it.
 8. "No" is never said of a test that no choice of observed winds could have passed, nor "can't tell" of one that some choice could.
+9. Only the columns that the user named, or the `f` columns if none were named, are ranked as forecasts.
 
 ## Other rules
 - Airports are reported in alphabetical order, in capitals, and `egll` is the same as `EGLL`. Column names and missing marks ignore case too, and spaces around a cell are dropped.
 - In the name of an airport or a column, invisible characters are dropped, a run of spaces is one space, and it doesn't matter how an accent was typed. The accent itself counts.
-- A mistake anywhere in the file stops the run, with its line and no report. That includes a negative or fractional wind, an airport that's blank, `M` or `NA`, a row of the wrong length, and a column with no name or a repeated one.
+- A mistake anywhere in the file stops the run, with its line and no report. That includes a negative or fractional wind, an airport that's blank, `M` or `NA`, a row of the wrong length, and a column with no name or a repeated one, even with `--forecasts`.
 - A quoted label may span lines. But if its row's cells also hold as many commas as a row has, that's a mistake, since stray quotes such as ditto marks may have joined two rows.
 - An airport whose rows were all left out gets no tests, and doesn't tighten the threshold. If that's every airport, the run fails.
 - A test that can't tell still counts toward the threshold.
 - Chances are printed to three significant digits, and a bound is rounded up. Verdicts use the unrounded fractions.
 - `--alpha` is above 0 and below 1, with at most nine decimal places.
+- The names in `--forecasts` are compared as column names are, and a column that two of them take counts once. If the option is given twice, the last one is used.
+- A name that's empty or reserved is refused before the file is read. One that takes no column is only blamed if the header is otherwise sound.

@@ -5,6 +5,7 @@ If a set of forecasts is sound, the real wind is equally likely to land in any p
     stet release -o out/windrank
     out/windrank examples/winds.csv
     out/windrank --alpha 0.01 < examples/winds.csv
+    out/windrank --forecasts m,control export.csv
 
 `--alpha` is the chance that you accept of any false alarm in the whole report, 0.05 by default. The exit code is 0 for a report, with or without faults, 1 for a mistake in the data, 2 for a wrong option or an unreadable file, 3 if the report couldn't be written, and 141 if its pipe was closed, as by `head`.
 
@@ -15,7 +16,8 @@ A CSV file with a row for each case, and winds in whole knots. The example's are
     EGLL,2026-11-01,7,7,7,7,3,6,7
     EGLL,2026-11-06,8,6,6,9,5,,10
 
-- `airport` and `observed` are required. `case`, `date` and `time` are for your own reference. **Every other column is a forecast,** and the report's first line lists them.
+- `airport` and `observed` are required. A forecast's column is named `f`, alone or followed by digits, and the report's first line lists them in the file's order. `case`, `date` and `time` are reference columns, which are never ranked. Any other column is a mistake.
+- `--forecasts` gives other names in place of `f`, separated by commas. So `m,control` takes `m1`, `m02` and `control`, but not `mean`. The remaining columns are then reference columns too, and may hold anything. A name that's empty, takes no column, or is `airport`, `observed`, `case`, `date` or `time`, is a wrong option.
 - A blank cell, `M` or `NA` is missing. A row with no observed wind, or no forecast at all, is left out and listed in the report. A row with no airport is a mistake.
 - The odds suppose that cases are independent. Winds an hour apart aren't, so use about one case a day for each airport.
 
@@ -66,7 +68,7 @@ These start from each airport's cases, once they've been read, and end at the ex
 - **Rounding.** A chance is rounded to the nearest three digits, and a bound is rounded up.
 
 ## What's only tested
-- Reading the file and `--alpha`: that every row is a case or is listed, that each wind is read as written, that a missing one isn't a calm, and that a name is the same however it's typed.
+- Reading the file and the options: that just the named columns are ranked, or else the `f` columns, that every row is a case or is listed, that each wind is read as written, that a missing one isn't a calm, and that a name is the same however it's typed.
 - Seen, Expected, and writing the report, which includes its headlines, putting each number in its place and rounding all but the chances. test/reference.py compares these with a plain calculation in Python.
 - That the whole report, with all its tests together, accuses sound forecasts no more often than alpha. This tries every reshuffling of small samples.
 - That four dozen larger cases with gaps are still counted exactly, on samples of 16 and 30 forecasts, and that a bound is within 3% of the exact chance, on one sample.

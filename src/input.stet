@@ -22,6 +22,9 @@ pub table Gap | description: Str {
 
 pub data Invalid { line: Int, reason: Text }
 
+// A mistake in the names that the user gave for the forecasts' columns.
+pub data WrongName { reason: Text }
+
 // The positions of the columns in each row.
 data Columns { airport: Int, observed: Int, forecasts: List<Int> }
 
@@ -29,23 +32,37 @@ data Columns { airport: Int, observed: Int, forecasts: List<Int> }
 const label_columns: List<Text> = ["case", "date", "time"]
 const missing_marks: List<Text> = ["", "m", "na"]
 
-pub fn parse(bytes: [u8]) -> Sample {
+// Splits the value of --forecasts into names that `parse` can compare with the columns'.
+pub fn parse_forecast_names(list: Str) -> List<Text> {
+  names = list.split(',').map(typed => plain_name(typed))
+  for at, name in names {
+    if name.is_empty() { fail WrongName { reason: "name {at + 1} is empty" } }
+    if name is "airport" | "observed" or label_columns.has(name) {
+      fail WrongName { reason: "\"{name}\" can't be a forecast" }
+    }
+  }
+
+  names
+}
+
+// With no `forecast_names`, the forecasts are the f columns, and an unknown column is a mistake.
+pub fn parse(bytes: [u8], forecast_names: [Text] = []) -> Sample {
   text = bytes.utf8() else {
     invalid_at = bytes.find_invalid_utf8() else panic("the bytes aren't UTF-8")
     line = 1 + bytes[..invalid_at].count(byte => byte == '\n')
     fail Invalid { line, reason: "the input isn't UTF-8 text" }
   }
 
-  read_rows(text) catch csv.ParseError(problem) {
+  read_rows(text, forecast_names) catch csv.ParseError(problem) {
     fail Invalid { line: problem.line, reason: "{problem.kind.message()}" }
   }
 }
 
-fn read_rows(text: Str) -> Sample {
+fn read_rows(text: Str, forecast_names: [Text]) -> Sample {
   var reader = csv.named_reader(text, ',')
   refuse_joined_rows(reader.names, reader.line)
   reader.rename_columns(name => plain_name(name))
-  columns = find_columns(reader.names, reader.line)
+  columns = find_columns(reader.names, forecast_names, reader.line)
 
   var cases = Map<Text, List<Case>>(), left_out = List<LeftOut>()
   while reader.next() {
@@ -87,26 +104,49 @@ fn plain_name(typed: Str) -> Text {
   unicode.name_key(unicode.words(visible).join(" "))
 }
 
-fn find_columns(names: [Text], line: Int) -> Columns {
+fn find_columns(names: [Text], forecast_names: [Text], line: Int) -> Columns {
   var airport: Int? = none, observed: Int? = none, forecasts = List<Int>()
   for column, name in names {
     match name {
       "airport" => airport = column
       "observed" => observed = column
-      // Row numbers are often exported without a name, and would pass for forecasts.
       "" => fail Invalid { line, reason: "column {column + 1} has no name" }
-      else => if not label_columns.has(name) { forecasts.push(column) }
+      _ if is_forecast(name, forecast_names) => forecasts.push(column)
+      else => if forecast_names.is_empty() and not label_columns.has(name) {
+        fail Invalid {
+          line,
+          reason: "column \"{name}\" isn't airport, observed, case, date, time or a forecast such "
+            + "as f1. To allow other columns, name the forecasts with --forecasts",
+        }
+      }
     }
   }
 
-  if airport is some(airport_at) and observed is some(observed_at) and forecasts.size >= 1 {
-    return Columns { airport: airport_at, observed: observed_at, forecasts }
+  if airport is some(airport_at) and observed is some(observed_at) {
+    if forecast_names.first_where(given => not names.any(name => takes(given, name)))
+        is some(idle) {
+      fail WrongName { reason: "\"{idle}\" matches no column" }
+    }
+
+    if forecasts.size >= 1 {
+      return Columns { airport: airport_at, observed: observed_at, forecasts }
+    }
   }
 
   fail Invalid {
     line,
     reason: "expected a header with airport, observed and at least one forecast",
   }
+}
+
+fn is_forecast(column_name: Str, forecast_names: [Text]) -> Bool {
+  if forecast_names.is_empty() { return takes("f", column_name) }
+  forecast_names.any(given => takes(given, column_name))
+}
+
+// A forecast's name takes the columns that have that name, alone or followed by digits.
+fn takes(forecast_name: Str, column_name: Str) -> Bool {
+  column_name.strip_prefix(forecast_name) is some(rest) and rest.bytes.all(byte => byte.is_digit())
 }
 
 fn is_missing(cell: Str) -> Bool { missing_marks.has(cell.lower_ascii()) }

@@ -1,5 +1,5 @@
 fn refusal(text: Str) -> Text {
-  _ = parse(text) catch e { return "{e.line}: {e.reason}" }
+  _ = parse(text) catch Invalid(e) { return "{e.line}: {e.reason}" }
   "accepted"
 }
 
@@ -40,12 +40,15 @@ test "only whole knots are winds, even in a row that would be left out" {
 }
 
 test "a header needs an airport, an observation and a forecast" {
-  expect refusal(each("", "airport,f1", "observed,f1", "airport,observed,date", "X,1,2"))
+  expect refusal(each("", "airport,f1", "observed,f1", "airport,observed,date"))
     == "1: expected a header with airport, observed and at least one forecast"
+  expect refusal("X,1,2").starts_with("1: column \"x\" isn't airport, observed, ")
+  expect parse(each("", "airport,m1"), ["m", "gfs"]) fails Invalid { line: 1, .. }
 }
 
 test "a file that could be misread is refused" {
   expect refusal(",airport,observed,f1\n0,X,1,2") == "1: column 1 has no name"
+  expect parse(",airport,observed,m\n0,X,1,2", ["m"]) fails Invalid { line: 1, .. }
   expect refusal("airport,observed,f1\n ,1,2") == "2: the airport is missing"
   expect refusal("airport,observed,f1,F1\nX,1,2,3")
     == "1: {csv.ErrorKind.duplicate_column.message()}"
@@ -207,10 +210,14 @@ fn retyped(name: Str, changes: [Retyping]) -> Text {
 test "how the names are typed makes no difference to what's read" (
   in_header: List<Retyping>,
   in_row: List<Retyping>,
+  in_option: List<Retyping>,
 ) {
   columns: List<Text> = ["airport", "date", "observed", "prévision 1"]
   header = columns.map(name => retyped(name, in_header)).join(",")
-  sample = parse("{header}\nSão Tomé,1,2,3\n{retyped("São Tomé", in_row)},4,5,6\nSao Tome,7,8,9")
+  sample = parse(
+    "{header}\nSão Tomé,1,2,3\n{retyped("São Tomé", in_row)},4,5,6\nSao Tome,7,8,9",
+    parse_forecast_names(retyped("prévision 1", in_option)),
+  )
   expect sample.forecast_columns == ["prévision 1"]
   expect sample.airports.map(airport => (copy airport.name, airport.cases.size))
     == [("SAO TOME", 1), ("SÃO TOMÉ", 2)]

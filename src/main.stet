@@ -1,4 +1,4 @@
-// windrank [--alpha CHANCE] [FILE]
+// windrank [--alpha CHANCE] [--forecasts NAMES] [FILE]
 //
 // Reads the cases, and reports on each airport. Only this module reaches outside the program.
 import cli
@@ -9,20 +9,27 @@ import ./report
 import ./verdict
 
 // Tests whether observed winds fall evenly among their forecasts. FILE, or else standard input, is
-// CSV with the columns airport, observed and one for each forecast, in whole knots.
+// CSV with the columns airport, observed and the forecasts f1, f2 and so on, in whole knots.
 data Options {
   file: cli.FileOrDash?,
   alpha: verdict.Alpha = 0.05,  // the accepted chance of any false alarm
+  forecasts: Text?,             // other names in place of f, such as m,control
 }
 
-Options is cli.Cli { file as "FILE", alpha as "--alpha CHANCE" }
+Options is cli.Cli {
+  file as "FILE", alpha as "--alpha CHANCE", forecasts as "--forecasts NAMES"
+}
 
 // The ways that a run can fail. Each one holds the message for the user.
-type Failure = bad_input(Text) | read_failed(Text) | write_failed(Text)
+type Failure = bad_input(Text) | wrong_option(Text) | read_failed(Text) | write_failed(Text)
 
-fn read_sample(file: cli.FileOrDash?) -> input.Sample {
+fn read_sample(file: cli.FileOrDash?, forecasts: Str?) -> input.Sample {
+  names: List<Text> = if forecasts is some(list) { input.parse_forecast_names(list) } else { [] }
   bytes = io.reader_or_stdin(file?.path()).read_all() catch e { fail Failure.read_failed("{e}") }
-  sample = input.parse(bytes) catch e { fail Failure.bad_input("line {e.line}: {e.reason}") }
+  sample = input.parse(bytes, names) catch input.Invalid(e) {
+    fail Failure.bad_input("line {e.line}: {e.reason}")
+  }
+
   if sample.airports.is_empty() {
     fail Failure.bad_input("no row has both an observed wind and a forecast")
   }
@@ -31,7 +38,10 @@ fn read_sample(file: cli.FileOrDash?) -> input.Sample {
 }
 
 fn run(options: Options) {
-  sample = read_sample(options.file)
+  sample = read_sample(options.file, options.forecasts) catch input.WrongName(e) {
+    fail Failure.wrong_option("--forecasts: {e.reason}")
+  }
+
   output = report.render(sample, verdict.judge(sample.airports, options.alpha))
   io.with_stdout(printer => printer(output)) catch e {
     fail Failure.write_failed("the output is incomplete: {e.text()}")
@@ -48,7 +58,7 @@ fn main() -> u8 {
   run(options) catch failure {
     return match failure {
       :bad_input(message) => report_error(1, message)
-      :read_failed(message) => report_error(2, message)
+      :wrong_option(message) | :read_failed(message) => report_error(2, message)
       :write_failed(message) => report_error(3, message)
     }
   }

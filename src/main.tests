@@ -117,8 +117,12 @@ test "any stray byte in a wind is reported with its line" (
 
 test "names can't send control characters to the terminal" with scenarios {
   with_tool(() => {
-    run = run_command("", input: "airport,observed,f1\u{1b}\nX\u{1b},1,2\nY\u{1b},,2\n")
+    file = "airport,observed,f1\u{1b}\nX\u{1b},1,2\nY\u{1b},,2\n"
+    run = run_command("--forecasts 'f1\u{1b}'", input: file)
     expect run.exit_code == 0 and not run.stdout.has(0x1b)
+
+    refused = run_command(each("", "--forecasts 'm\u{1b}'"), input: file)
+    expect refused.exit_code != 0 and not refused.stderr.has(0x1b)
   })
 }
 
