@@ -263,3 +263,71 @@ test "just the columns that were named are ranked, or else just the f columns" (
     }
   })
 }
+
+test "a repeated case is refused, with both of its lines" with scenarios {
+  file = """
+    airport,date,time,observed,f1,f2
+    EGLL,1 Nov,,7,6,9
+    EGPH,1 Nov,,7,6,9
+    EGLL,2 Nov,,4,3,5
+    egll, 1 NOV ,NA,8,6,9
+    """
+  with_tool(() => {
+    expect run_command("", input: file) == CommandResult {
+      exit_code: 1,
+      stderr: "windrank: line 5: this case has the same airport and reference cells as line 2\n",
+    }
+  })
+}
+
+test "a row that's left out, or has no reference cell filled in, repeats nothing" with scenarios {
+  file = """
+    airport,date,observed,f1,f2
+    EGLL,2026-11-01,,6,9
+    EGLL,2026-11-01,7,6,9
+    EGLL,,0,0,0
+    EGLL,M,0,0,0
+    EGPH,2026-11-01,7,6,9
+    """
+  expected = """
+    Forecasts: f1, f2
+    Threshold: 0.05 / 8 tests = 0.00625
+    Left out: line 2, EGLL, has no observed wind
+
+    EGLL: too little evidence to test
+      3 cases
+
+      Rank  Weight
+         1    0.67  ################
+         2    1.67  ########################################
+         3    0.67  ################
+
+      Fault        The wind                Seen  Expected  Chance  Found
+      biased low   leans high             50.0%     50.0%  0.667   can't tell
+      biased high  leans low              50.0%     50.0%  0.667   can't tell
+      too narrow   lands at the extremes  44.4%     66.7%  1.00    can't tell
+      too wide     avoids the extremes    55.6%     33.3%  0.333   can't tell
+
+    EGPH: too little evidence to test
+      1 case
+
+      Rank  Weight
+         1    0.00
+         2    1.00  ########################################
+         3    0.00
+
+      Fault        The wind                 Seen  Expected  Chance  Found
+      biased low   leans high              50.0%     50.0%  0.667   can't tell
+      biased high  leans low               50.0%     50.0%  0.667   can't tell
+      too narrow   lands at the extremes    0.0%     66.7%  1.00    can't tell
+      too wide     avoids the extremes    100.0%     33.3%  0.333   can't tell
+
+    "can't tell": even the most one-sided ranks in these cases would not pass the threshold, so the
+    fault isn't ruled out. That takes more cases or fewer ties, and for "too narrow" and "too wide",
+    at least two forecasts in a case.
+
+    """
+  with_tool(() => {
+    expect run_command("", input: file) == CommandResult { stdout: expected }
+  })
+}
