@@ -1,5 +1,5 @@
-fn refusal(text: Str) -> Text {
-  _ = parse(text) catch Invalid(e) { return "{e.line}: {e.reason}" }
+fn refusal(text: Str, forecast_names: [Text] = []) -> Text {
+  _ = parse(text, forecast_names) catch Invalid(e) { return "{e.line}: {e.reason}" }
   "accepted"
 }
 
@@ -237,4 +237,62 @@ test "a mark for a missing cell means the same as a blank, in any column" {
 
   expect refusal(marked) == refusal(blank)
   if refusal(blank) == "accepted" { expect parse(marked) == parse(blank) }
+}
+
+// Ways to type a reference cell. Two of them agree just if they have the same meaning.
+table Reference | typed: Str            | meaning: Str {
+  blank         | ""                    | ""
+  letter        | "m"                   | ""
+  word          | " NA\u{200b}"         | ""
+  one           | "1"                   | "one"
+  padded        | "01"                  | "zero one"
+  accented      | "1 août"              | "August"
+  retyped       | "\" 1  AOU\u{302}T\"" | "August"
+  unaccented    | "1 aout"              | "misspelled"
+}
+
+data DrawnRow {
+  is_first: Bool,
+  references: (Reference, Reference),
+  has_observed: Bool,
+  has_forecast: Bool,
+}
+
+fn DrawnRow.is_case(self) -> Bool { @has_observed and @has_forecast }
+
+fn DrawnRow.repeats(self, earlier: DrawnRow) -> Bool {
+  meanings = (@references.0.meaning, @references.1.meaning)
+  @is_case()
+    and earlier.is_case()
+    and @is_first == earlier.is_first
+    and meanings != ("", "")
+    and meanings == (earlier.references.0.meaning, earlier.references.1.meaning)
+}
+
+test "a file is refused at its first repeated case, and only if it has one" (rows: List<DrawnRow>) {
+  has_option = each(false, true)
+  names: List<Text> = if has_option { ["m"] } else { [] }
+  var text = if has_option {
+    "lead,airport,observed,m,f1\n"
+  } else {
+    "case,airport,observed,f,time\n"
+  }
+
+  for at, row in rows {
+    airport = if not row.is_first { "Y" } else if at % 2 == 0 { "X" } else { " x" }
+    observed = if row.has_observed { "{at % 3}" } else { "" }
+    forecast = if row.has_forecast { "{at % 4}" } else { "" }
+    text.add("{row.references.0.typed},{airport},{observed},{forecast},{row.references.1.typed}\n")
+  }
+
+  for at, row in rows {
+    if rows[..at].find_where(earlier => row.repeats(earlier)) is some(earlier_at) {
+      expect refusal(text, names)
+        == "{at + 2}: this case has the same airport and reference cells as line {earlier_at + 2}"
+      return
+    }
+  }
+
+  expect parse(text, names).airports.sum(airport => airport.cases.size)
+    == rows.count(row => row.is_case())
 }
