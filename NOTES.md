@@ -6,7 +6,6 @@
 - **Should a bias hide "too narrow"?** A strong bias also puts the wind at an extreme. Both faults are reported, since each passed its own test.
 - **What if the exact count is out of reach?** Large sets of forecasts with many different gaps or ties can make astronomically many totals. The program then reports a marked upper bound and doesn't refuse. Rule 4 still holds, but a fault very near the threshold may be missed. This can happen with two dozen cases of 16 forecasts, which the spec might call a small sample.
 - **Should a code such as 999 be refused?** A wind has no upper limit, so it's read as knots. With 999 for one of EGLL's forecasts, the example says "too wide" of sound forecasts. The alternative is to refuse winds above a limit that the office chooses.
-- **Should a repeated row be refused?** It's a separate case, even with the same airport and date, so a file that's pasted in twice overstates its evidence. The alternative is to refuse rows whose airport and labels repeat.
 - **Is a year of a large ensemble needed?** The spec says a few dozen cases, and README.md gives the minutes that a year can take. The alternative is a quicker bound for large samples, in place of some chances that are now exact.
 
 ## Rules that must always hold
@@ -19,10 +18,12 @@
 7. What's printed after "at most" is never below the exact chance, and up to nine forecasts never need it.
 8. "No" is never said of a test that no choice of observed winds could have passed, nor "can't tell" of one that some choice could.
 9. Only the columns that the user named, or the `f` columns if none were named, are ranked as forecasts.
+10. No report counts two cases with the same airport and reference cells, unless they have none filled in.
 
 ## Other rules
 - Airports are reported in alphabetical order, in capitals, and `egll` is the same as `EGLL`. Column names and missing marks ignore case too, and spaces around a cell are dropped.
 - In the name of an airport or a column, invisible characters are dropped, a run of spaces is one space, and it doesn't matter how an accent was typed. The accent itself counts.
+- Reference cells are compared as airports' names are, so `1` and `01` differ, and the missing marks are all alike. A repeated case is reported on its own line, and the message gives the earlier one's.
 - A mistake anywhere in the file stops the run, with its line and no report. That includes a negative or fractional wind, an airport that's blank, `M` or `NA`, a row of the wrong length, and a column with no name or a repeated one, even with `--forecasts`.
 - A quoted label may span lines. But if its row's cells also hold as many commas as a row has, that's a mistake, since stray quotes such as ditto marks may have joined two rows.
 - An airport whose rows were all left out gets no tests, and doesn't tighten the threshold. If that's every airport, the run fails.

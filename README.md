@@ -19,6 +19,7 @@ A CSV file with a row for each case, and winds in whole knots. The example's are
 - `airport` and `observed` are required. A forecast's column is named `f`, alone or followed by digits, and the report's first line lists them in the file's order. `case`, `date` and `time` are reference columns, which are never ranked. Any other column is a mistake.
 - `--forecasts` gives other names in place of `f`, separated by commas. So `m,control` takes `m1`, `m02` and `control`, but not `mean`. The remaining columns are then reference columns too, and may hold anything. A name that's empty, takes no column, or is `airport`, `observed`, `case`, `date` or `time`, is a wrong option.
 - A blank cell, `M` or `NA` is missing. A row with no observed wind, or no forecast at all, is left out and listed in the report. A row with no airport is a mistake.
+- It's a mistake for two cases to have the same airport and agree in every reference column, whatever their winds. A row that's left out repeats nothing. **Nor does a case with no reference column, or with all of them missing,** since equal winds can be honest, so there a row that's pasted in twice counts twice. So does one that differs in any reference cell, such as a row number.
 - The odds suppose that cases are independent. Winds an hour apart aren't, so use about one case a day for each airport.
 
 ## The report
@@ -68,7 +69,7 @@ These start from each airport's cases, once they've been read, and end at the ex
 - **Rounding.** A chance is rounded to the nearest three digits, and a bound is rounded up.
 
 ## What's only tested
-- Reading the file and the options: that just the named columns are ranked, or else the `f` columns, that every row is a case or is listed, that each wind is read as written, that a missing one isn't a calm, and that a name is the same however it's typed.
+- Reading the file and the options: that just the named columns are ranked, or else the `f` columns, that every row is a case or is listed, that each wind is read as written, that a missing one isn't a calm, that a repeated case is refused, and that a name is the same however it's typed.
 - Seen, Expected, and writing the report, which includes its headlines, putting each number in its place and rounding all but the chances. test/reference.py compares these with a plain calculation in Python.
 - That the whole report, with all its tests together, accuses sound forecasts no more often than alpha. This tries every reshuffling of small samples.
 - That four dozen larger cases with gaps are still counted exactly, on samples of 16 and 30 forecasts, and that a bound is within 3% of the exact chance, on one sample.

@@ -26,9 +26,12 @@ pub data Invalid { line: Int, reason: Text }
 pub data WrongName { reason: Text }
 
 // The positions of the columns in each row.
-data Columns { airport: Int, observed: Int, forecasts: List<Int> }
+data Columns { airport: Int, observed: Int, forecasts: List<Int>, references: List<Int> }
 
-// These columns are for the forecaster's own reference, and aren't read.
+// What tells one case from another. A reference cell that's missing is none.
+data CaseLabel { airport: Text, references: List<Text?> }
+
+// These are reference columns with or without --forecasts.
 const label_columns: List<Text> = ["case", "date", "time"]
 const missing_marks: List<Text> = ["", "m", "na"]
 
@@ -65,18 +68,23 @@ fn read_rows(text: Str, forecast_names: [Text]) -> Sample {
   columns = find_columns(reader.names, forecast_names, reader.line)
 
   var cases = Map<Text, List<Case>>(), left_out = List<LeftOut>()
+  var case_lines = Map<CaseLabel, Int>()
   while reader.next() {
     line = reader.line
     refuse_joined_rows(reader.row, line)
-    airport = unicode.nfc(unicode.upper(plain_name(reader.row[columns.airport])))
-    if is_missing(airport) { fail Invalid { line, reason: "the airport is missing" } }
+    airport = read_label(reader.row[columns.airport])
+      else fail Invalid { line, reason: "the airport is missing" }
 
     observation = read_wind(reader, columns.observed)
     forecasts = columns.forecasts.filter_map(column => read_wind(reader, column))
     match observation {
       none => left_out.push(LeftOut { line, airport, gap: :observation })
       some(_) if forecasts.is_empty() => left_out.push(LeftOut { line, airport, gap: :forecasts })
-      some(observed) => cases.get_or_insert(airport, []).push(Case { observed, forecasts })
+      some(observed) => {
+        references = columns.references.map(column => read_label(reader.row[column]))
+        refuse_repeat(edit case_lines, CaseLabel { airport, references }, line)
+        cases.get_or_insert(airport, []).push(Case { observed, forecasts })
+      }
     }
   }
 
@@ -84,6 +92,21 @@ fn read_rows(text: Str, forecast_names: [Text]) -> Sample {
   airports.sort_by(airport => airport.name[..])
   forecast_columns: List<Text> = columns.forecasts.map(column => copy reader.names[column])
   Sample { forecast_columns, airports, left_out }
+}
+
+// Records the line of a case, and fails if an earlier one had the same label.
+fn refuse_repeat(edit case_lines: Map<CaseLabel, Int>, take label: CaseLabel, line: Int) {
+  // Equal winds can be honest, so only a reference cell can show that a case is repeated.
+  if label.references.all(cell => cell is none) { return }
+
+  if case_lines.get(label) is some(earlier) {
+    fail Invalid {
+      line,
+      reason: "this case has the same airport and reference cells as line {earlier}",
+    }
+  }
+
+  case_lines.put(label, line)
 }
 
 // Two stray quotes, such as ditto marks, make one cell of all that's between them. If that joins
@@ -105,19 +128,20 @@ fn plain_name(typed: Str) -> Text {
 }
 
 fn find_columns(names: [Text], forecast_names: [Text], line: Int) -> Columns {
-  var airport: Int? = none, observed: Int? = none, forecasts = List<Int>()
+  var airport: Int? = none, observed: Int? = none
+  var forecasts = List<Int>(), references = List<Int>()
   for column, name in names {
     match name {
       "airport" => airport = column
       "observed" => observed = column
+      // Row numbers are often exported without a name, and would hide every repeated case.
       "" => fail Invalid { line, reason: "column {column + 1} has no name" }
       _ if is_forecast(name, forecast_names) => forecasts.push(column)
-      else => if forecast_names.is_empty() and not label_columns.has(name) {
-        fail Invalid {
-          line,
-          reason: "column \"{name}\" isn't airport, observed, case, date, time or a forecast such "
-            + "as f1. To allow other columns, name the forecasts with --forecasts",
-        }
+      _ if label_columns.has(name) or not forecast_names.is_empty() => references.push(column)
+      else => fail Invalid {
+        line,
+        reason: "column \"{name}\" isn't airport, observed, case, date, time or a forecast such "
+          + "as f1. To allow other columns, name the forecasts with --forecasts",
       }
     }
   }
@@ -129,7 +153,7 @@ fn find_columns(names: [Text], forecast_names: [Text], line: Int) -> Columns {
     }
 
     if forecasts.size >= 1 {
-      return Columns { airport: airport_at, observed: observed_at, forecasts }
+      return Columns { airport: airport_at, observed: observed_at, forecasts, references }
     }
   }
 
@@ -150,6 +174,12 @@ fn takes(forecast_name: Str, column_name: Str) -> Bool {
 }
 
 fn is_missing(cell: Str) -> Bool { missing_marks.has(cell.lower_ascii()) }
+
+// Returns an airport or a reference cell in capitals, or none if it's marked as missing.
+fn read_label(cell: Str) -> Text? {
+  label = unicode.nfc(unicode.upper(plain_name(cell)))
+  if is_missing(label) { none } else { label }
+}
 
 // Returns none if the cell is marked as missing.
 fn read_wind(reader: csv.Reader, column: Int) -> Knots? {

@@ -93,7 +93,7 @@ test "every wind is read as written, for its own airport" (
     airport = name.name.upper_ascii()
     typed = if is_quoted { "\" {name.name}\"" } else { copy airport }
     cells = [a, observation, b, c].map(wind => cell_for(wind, mark))
-    lines.push("{cells[0]},1,{cells[1]},{cells[2]},2,{typed},{cells[3]},3")
+    lines.push("{cells[0]},{lines.size},{cells[1]},{cells[2]},2,{typed},{cells[3]},3")
 
     var forecasts = List<Knots>()
     for wind in [a, b, c] {
@@ -117,7 +117,7 @@ test "every wind is read as written, for its own airport" (
   expect parse(lines.join(if ends_in_cr { "\r\n" } else { "\n" })) == expected
 }
 
-test "repeated rows are separate cases, and no wind is too strong" {
+test "equal rows with no reference column are separate cases, and no wind is too strong" {
   case = Case { observed: 999, forecasts: [Int.max_value(), Int.max_value()] }
   row = "X,999,{Int.max_value()},{Int.max_value()}\n"
   expect parse("airport,observed,f1,f2\n{row}{row}").airports[0].cases == [case, case]
@@ -155,9 +155,9 @@ test "whatever quotes the labels have, each row is read as written or the file i
   rows: List<(Label, Label)>,
 ) {
   labels = rows.first_items(4)
-  var text = "airport,date,observed,case,f1,f2,f3\n", expected = List<Case>()
+  var text = "airport,date,observed,case,f1,f2,f3,time\n", expected = List<Case>()
   for wind, (date, case) in labels {
-    text.add("X,{date.typed},{wind},{case.typed},{wind},1,2\n")
+    text.add("X,{date.typed},{wind},{case.typed},{wind},1,2,{wind}\n")
     expected.push(Case { observed: wind, forecasts: [wind, 1, 2] })
   }
 
