@@ -331,3 +331,49 @@ test "a row that's left out, or has no reference cell filled in, repeats nothing
     expect run_command("", input: file) == CommandResult { stdout: expected }
   })
 }
+
+test "a code for a missing wind is refused, even in a row that would be left out" with scenarios {
+  with_tool(() => {
+    expect run_command("", input: "airport,observed,f1,f2\nEGLL,7,6,9\nEGLL,,251,9\nEGLL,999,6,9\n")
+      == CommandResult {
+        exit_code: 1,
+        stderr: "windrank: line 3: the wind 251 in column \"f1\" is above 250 knots. To mark a "
+          + "missing wind, leave its cell blank, or write M or NA\n",
+      }
+  })
+}
+
+test "winds up to 250 knots are ranked, and equal rows with no reference count" with scenarios {
+  file = """
+    airport,observed,f,f2
+    EGLL,250,249,250
+    EGLL,99,6,9
+    EGLL,99,6,9
+    """
+  expected = """
+    Forecasts: f, f2
+    Threshold: 0.05 / 4 tests = 0.0125
+
+    EGLL: too little evidence to test
+      3 cases
+
+      Rank  Weight
+         1    0.00
+         2    0.50  ########
+         3    2.50  ########################################
+
+      Fault        The wind                Seen  Expected  Chance  Found
+      biased low   leans high             77.8%     50.0%  0.0741  can't tell
+      biased high  leans low              22.2%     50.0%  1.00    can't tell
+      too narrow   lands at the extremes  83.3%     66.7%  0.444   can't tell
+      too wide     avoids the extremes    16.7%     33.3%  0.852   can't tell
+
+    "can't tell": even the most one-sided ranks in these cases would not pass the threshold, so the
+    fault isn't ruled out. That takes more cases or fewer ties, and for "too narrow" and "too wide",
+    at least two forecasts in a case.
+
+    """
+  with_tool(() => {
+    expect run_command("", input: file) == CommandResult { stdout: expected }
+  })
+}
