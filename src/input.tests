@@ -296,3 +296,27 @@ test "a file is refused at its first repeated case, and only if it has one" (row
   expect parse(text, names).airports.sum(airport => airport.cases.size)
     == rows.count(row => row.is_case())
 }
+
+test "a wind in any column or row is refused just if it's above 250 knots" (drawn: u16) {
+  (typed, is_too_strong) = each(
+    ("{drawn}", drawn > 250),
+    ("250", false),
+    ("251", true),
+    ("+0999", true),
+    ("999.9", true),
+    ("99999999999999999999", true),
+  )
+  column = each(0..3)
+  var cells = List<Text>.filled(3, each("7", ""))
+  cells[column] = typed
+
+  names: List<Text> = ["observed", "f1", "f2"]
+  reason = refusal("airport,{names.join(",")}\nX,{cells.join(",")}")
+  if is_too_strong {
+    expect reason.starts_with(
+      "2: the wind {typed} in column \"{names[column]}\" is above 250 knots"
+    )
+  } else {
+    expect reason == "accepted"
+  }
+}

@@ -8,6 +8,15 @@ import ./input
 import ./report
 import ./verdict
 
+// No report rests on a wind above 250 knots.
+claim before verdict.judge(airports, _) {
+  every airport in airports {
+    every case in airport.cases {
+      case.observed <= 250 and every forecast in case.forecasts { forecast <= 250 }
+    }
+  }
+}
+
 // Tests whether observed winds fall evenly among their forecasts. FILE, or else standard input, is
 // CSV with the columns airport, observed and the forecasts f1, f2 and so on, in whole knots.
 data Options {
