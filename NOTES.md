@@ -5,7 +5,6 @@
 - **Which adjustment, and which threshold?** Bonferroni's, over four tests for each airport that has a case, from 0.05 unless the user gives another. A chance that equals the threshold passes it.
 - **Should a bias hide "too narrow"?** A strong bias also puts the wind at an extreme. Both faults are reported, since each passed its own test.
 - **What if the exact count is out of reach?** Large sets of forecasts with many different gaps or ties can make astronomically many totals. The program then reports a marked upper bound and doesn't refuse. Rule 4 still holds, but a fault very near the threshold may be missed. This can happen with two dozen cases of 16 forecasts, which the spec might call a small sample.
-- **Should a code such as 999 be refused?** A wind has no upper limit, so it's read as knots. With 999 for one of EGLL's forecasts, the example says "too wide" of sound forecasts. The alternative is to refuse winds above a limit that the office chooses.
 - **Is a year of a large ensemble needed?** The spec says a few dozen cases, and README.md gives the minutes that a year can take. The alternative is a quicker bound for large samples, in place of some chances that are now exact.
 
 ## Rules that must always hold
@@ -19,6 +18,7 @@
 8. "No" is never said of a test that no choice of observed winds could have passed, nor "can't tell" of one that some choice could.
 9. Only the columns that the user named, or the `f` columns if none were named, are ranked as forecasts.
 10. No report counts two cases with the same airport and reference cells, unless they have none filled in.
+11. No report rests on a wind above 250 knots.
 
 ## Other rules
 - Airports are reported in alphabetical order, in capitals, and `egll` is the same as `EGLL`. Column names and missing marks ignore case too, and spaces around a cell are dropped.

@@ -19,6 +19,7 @@ A CSV file with a row for each case, and winds in whole knots. The example's are
 - `airport` and `observed` are required. A forecast's column is named `f`, alone or followed by digits, and the report's first line lists them in the file's order. `case`, `date` and `time` are reference columns, which are never ranked. Any other column is a mistake.
 - `--forecasts` gives other names in place of `f`, separated by commas. So `m,control` takes `m1`, `m02` and `control`, but not `mean`. The remaining columns are then reference columns too, and may hold anything. A name that's empty, takes no column, or is `airport`, `observed`, `case`, `date` or `time`, is a wrong option.
 - A blank cell, `M` or `NA` is missing. A row with no observed wind, or no forecast at all, is left out and listed in the report. A row with no airport is a mistake.
+- A wind above 250 knots is a mistake, even in a row that would be left out, since it's likely to be a code such as 999. **A lower code, such as 99, can't be told from a wind,** so replace it with a missing mark.
 - It's a mistake for two cases to have the same airport and agree in every reference column, whatever their winds. A row that's left out repeats nothing. **Nor does a case with no reference column, or with all of them missing,** since equal winds can be honest, so there a row that's pasted in twice counts twice. So does one that differs in any reference cell, such as a row number.
 - The odds suppose that cases are independent. Winds an hour apart aren't, so use about one case a day for each airport.
 
@@ -56,6 +57,7 @@ For each airport, four dozen cases took up to 4 seconds with 50 forecasts and 11
 
 ## What's proved
 These start from each airport's cases, once they've been read, and end at the exact fractions that the report prints. They hold for every input on which the calculation finishes.
+- **Winds.** No verdict rests on a wind above 250 knots. That such a file is refused, and one with lower winds is read, is only tested.
 - **Weight.** Each case adds exactly one to the histogram, so its weights add up to the number of cases. It has the fullest case's ranks, and each rank's weight is the sum of the cases' shares of it. A case of that size gives equal shares to the ranks that its wind ties for, and none to the rest.
 - **Scores.** A case has one more rank than it has forecasts, and a tied wind scores the mean of what its ranks would score alone.
 - **Chance.** A chance that isn't marked as a bound is exactly the share of all the ways of choosing the observed winds that score as much as was seen. It's never zero.

@@ -1,7 +1,7 @@
 // Reads a forecaster's CSV file, which has a header and then a row for each case.
 import csv
 import unicode
-import ./ranks { Case, Knots }
+import ./ranks { Case, Knots, max_knots }
 
 // Every row of the file is either one of an airport's cases, or is in `left_out`.
 pub data Sample {
@@ -187,6 +187,15 @@ fn read_wind(reader: csv.Reader, column: Int) -> Knots? {
   if is_missing(cell) { return none }
 
   if cell.to_int() is some(number) and Knots.of(number) is some(knots) { return knots }
+
+  // This is read as a float so that a code such as 999.9 gets the same advice.
+  if cell.to_float() is some(number) and number > F64(max_knots) {
+    fail Invalid {
+      line: reader.line,
+      reason: "the wind {cell} in column \"{reader.names[column]}\" is above {max_knots} knots. "
+        + "To mark a missing wind, leave its cell blank, or write M or NA",
+    }
+  }
 
   fail Invalid {
     line: reader.line,

@@ -32,7 +32,7 @@ test "rows with nothing to rank are listed" {
 }
 
 test "only whole knots are winds, even in a row that would be left out" {
-  cell = each("-1", "7.5", "12G20", "1e2", "calm", "99999999999999999999")
+  cell = each("-1", "7.5", "12G20", "1e2", "calm", "-99999999999999999999")
   expect refusal("airport,observed,f1\nX,{each("1", "")},{cell}")
     == "2: expected whole knots in column \"f1\", but found \"{cell}\""
   expect refusal("airport,observed,f1\nX,{cell},1")
@@ -56,7 +56,7 @@ test "a file that could be misread is refused" {
     == "2: {csv.ErrorKind.wrong_cell_count.message()}"
 }
 
-test "every row is a case or is listed" (rows: List<(Bool, u8?, u8?, u8?)>) {
+test "every row is a case or is listed" (rows: List<(Bool, Knots?, Knots?, Knots?)>) {
   var text = "airport,observed,f1,f2\n"
   for (is_first, observed, a, b) in rows {
     cells = [observed, a, b].map(wind => wind.map(knots => "{knots}") else "")
@@ -72,7 +72,7 @@ test "every row is a case or is listed" (rows: List<(Bool, u8?, u8?, u8?)>) {
 type Name = egll | egpb | lfpg  // These are in alphabetical order.
 type Mark = blank | letter | word
 
-fn cell_for(wind: u16?, mark: Mark) -> Text {
+fn cell_for(wind: Knots?, mark: Mark) -> Text {
   if wind is some(knots) { return "{knots}" }
   match mark {
     :blank => ""
@@ -82,7 +82,7 @@ fn cell_for(wind: u16?, mark: Mark) -> Text {
 }
 
 test "every wind is read as written, for its own airport" (
-  rows: List<(Name, Bool, Mark, u16?, (u16?, u16?, u16?))>,
+  rows: List<(Name, Bool, Mark, Knots?, (Knots?, Knots?, Knots?))>,
   ends_in_cr: Bool,
 ) {
   // The labels hold numbers, so that one would be noticed if it were read as a forecast.
@@ -117,9 +117,9 @@ test "every wind is read as written, for its own airport" (
   expect parse(lines.join(if ends_in_cr { "\r\n" } else { "\n" })) == expected
 }
 
-test "equal rows with no reference column are separate cases, and no wind is too strong" {
-  case = Case { observed: 999, forecasts: [Int.max_value(), Int.max_value()] }
-  row = "X,999,{Int.max_value()},{Int.max_value()}\n"
+test "equal rows with no reference column are separate cases" {
+  case = Case { observed: 250, forecasts: [250, 250] }
+  row = "X,250,250,250\n"
   expect parse("airport,observed,f1,f2\n{row}{row}").airports[0].cases == [case, case]
 }
 

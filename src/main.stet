@@ -8,7 +8,7 @@ import ./input
 import ./report
 import ./verdict
 
-// No report rests on a wind above 250 knots.
+// No report rests on a wind above 250 knots. This follows from Knots, and keeps that type narrow.
 claim before verdict.judge(airports, _) {
   every airport in airports {
     every case in airport.cases {

@@ -4,7 +4,10 @@ import ./ratio { Ratio }
 
 part proofs/ranks
 
-pub type Knots = Int where it >= 0
+// A higher number is likely to be a code for "missing", such as 999.
+pub const max_knots = 250
+
+pub type Knots = Int where 0 <= it <= max_knots
 
 // One observed wind, with the forecasts that were made for it. Missing ones aren't listed.
 pub data Case { observed: Knots, forecasts: List<Knots> } where forecasts.size >= 1
