@@ -320,3 +320,10 @@ test "a wind in any column or row is refused just if it's above 250 knots" (draw
     expect reason == "accepted"
   }
 }
+
+test "a byte that isn't UTF-8 doesn't hide a mistake in an earlier row" {
+  expect parse(concat(["airport,observed,f1\nX,1,999\nZ", [0xfc], "rich,3,4\n"])) fails Invalid {
+    line: 2,
+    ..,
+  }
+}
