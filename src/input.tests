@@ -327,3 +327,22 @@ test "a byte that isn't UTF-8 doesn't hide a mistake in an earlier row" {
     ..,
   }
 }
+
+// Rows that are mistakes wherever they come, after the case "X,1,2,3".
+table BadRow    | bytes: List<u8> {
+  not_utf8      | concat(["Z", [0xfc], "rich,1,2,3"])
+  not_utf8_wind | concat(["Y,1,2,", [0xfc]])
+  no_airport    | concat([",1,2,3"])
+  not_a_wind    | concat(["Y,1,calm,3"])
+  too_strong    | concat(["Y,1,,999"])
+  repeated      | concat(["X,1,4,5"])
+  short         | concat(["Y,1,2"])
+  bare_quote    | concat(["Y,1\",2,3"])
+  open_quote    | concat(["Y,\"1,2,3"])
+}
+
+test "of two rows with mistakes, the first is reported" {
+  start = concat(["airport,date,observed,f1\nX,1,2,3\n", each(BadRow.all).bytes, "\n"])
+  expect parse(start) fails Invalid { line: 3, .. }
+  expect parse(concat([start, each(BadRow.all).bytes])) fails Invalid { line: 3, .. }
+}
