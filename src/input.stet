@@ -50,12 +50,20 @@ pub fn parse_forecast_names(list: Str) -> List<Text> {
 
 // With no `forecast_names`, the forecasts are the f columns, and an unknown column is a mistake.
 pub fn parse(bytes: [u8], forecast_names: [Text] = []) -> Sample {
-  text = bytes.utf8() else {
-    invalid_at = bytes.find_invalid_utf8() else panic("the bytes aren't UTF-8")
-    line = 1 + bytes[..invalid_at].count(byte => byte == '\n')
-    fail Invalid { line, reason: "the input isn't UTF-8 text" }
+  if bytes.utf8() is some(text) { return parse_text(text, forecast_names) }
+
+  invalid_at = bytes.find_invalid_utf8() else panic("the bytes aren't UTF-8")
+  line = 1 + bytes[..invalid_at].count(byte => byte == '\n')
+
+  // An earlier row's mistake comes first. Any other may be due to the bytes that were replaced.
+  _ = parse_text(bytes.utf8_lossy(), forecast_names) catch problem {
+    if problem is Invalid(earlier) and earlier.line < line { fail earlier }
   }
 
+  fail Invalid { line, reason: "the input isn't UTF-8 text" }
+}
+
+fn parse_text(text: Str, forecast_names: [Text]) -> Sample {
   read_rows(text, forecast_names) catch csv.ParseError(problem) {
     fail Invalid { line: problem.line, reason: "{problem.kind.message()}" }
   }

@@ -342,7 +342,16 @@ table BadRow    | bytes: List<u8> {
 }
 
 test "of two rows with mistakes, the first is reported" {
-  start = concat(["airport,date,observed,f1\nX,1,2,3\n", each(BadRow.all).bytes, "\n"])
+  (first, second) = (each(BadRow.all), each(BadRow.all))
+  start = concat(["airport,date,observed,f1\nX,1,2,3\n", first.bytes, "\n"])
   expect parse(start) fails Invalid { line: 3, .. }
-  expect parse(concat([start, each(BadRow.all).bytes])) fails Invalid { line: 3, .. }
+
+  // A second quote closes the first. That makes one row, whose mistake is the text after it.
+  expected_line = if first is :open_quote and second is :open_quote { 4 } else { 3 }
+  _ = parse(concat([start, second.bytes])) catch Invalid(mistake) {
+    expect mistake.line == expected_line
+    return
+  }
+
+  panic("the file was accepted")
 }
