@@ -377,3 +377,11 @@ test "winds up to 250 knots are ranked, and equal rows with no reference count" 
     expect run_command("", input: file) == CommandResult { stdout: expected }
   })
 }
+
+test "--help shows the default alpha as 0.05" with scenarios {
+  with_tool(() => {
+    help = run_command(each("--help", "-h"))
+    expect help.exit_code == 0 and help.stderr == ""
+    expect help.stdout.contains("any false alarm (0.05 by default)\n")
+  })
+}
