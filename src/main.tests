@@ -385,3 +385,11 @@ test "--help shows the default alpha as 0.05" with scenarios {
     expect help.stdout.contains("any false alarm (0.05 by default)\n")
   })
 }
+
+test "the default that --help shows is the one that a report uses" with scenarios {
+  with_tool(() => {
+    (before, _) = run_command("--help").stdout.cut_text(" by default)")
+    (_, some(shown)) = before.cut_last('(') else panic("the help shows no default")
+    expect run_command("small.csv").stdout.contains("Threshold: {shown} / ")
+  })
+}
