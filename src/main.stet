@@ -21,13 +21,16 @@ claim before verdict.judge(airports, _) {
 // CSV with the columns airport, observed and the forecasts f1, f2 and so on, in whole knots.
 data Options {
   file: cli.FileOrDash?,
-  alpha: verdict.Alpha = 0.05,  // the accepted chance of any false alarm
-  forecasts: Text?,             // other names in place of f, such as m,control
+  alpha: verdict.Alpha?,  // the accepted chance of any false alarm (0.05 by default)
+  forecasts: Text?,       // other names in place of f, such as m,control
 }
 
 Options is cli.Cli {
   file as "FILE", alpha as "--alpha CHANCE", forecasts as "--forecasts NAMES"
 }
+
+// As the field's default, this would be shown in the help with all nine decimal places.
+const default_alpha: verdict.Alpha = 0.05
 
 // The ways that a run can fail. Each one holds the message for the user.
 type Failure = bad_input(Text) | wrong_option(Text) | read_failed(Text) | write_failed(Text)
@@ -51,7 +54,7 @@ fn run(options: Options) {
     fail Failure.wrong_option("--forecasts: {e.reason}")
   }
 
-  output = report.render(sample, verdict.judge(sample.airports, options.alpha))
+  output = report.render(sample, verdict.judge(sample.airports, options.alpha else default_alpha))
   io.with_stdout(printer => printer(output)) catch e {
     fail Failure.write_failed("the output is incomplete: {e.text()}")
   }
