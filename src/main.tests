@@ -128,7 +128,7 @@ test "names can't send control characters to the terminal" with scenarios {
 
 test "a reader that goes away ends the tool with 141" with scenarios {
   with_tool(() => {
-    process = start_command("small.csv")
+    process = start_command(each("small.csv", "--help"))
     process.close_output()
     expect process.wait_for_exit(1m) == 141
   })

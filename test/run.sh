@@ -37,3 +37,11 @@ expect_text err 'no such file or folder'
 
 expect_exit 0 "$PROGRAM" --help
 expect_text out usage
+
+# Help that couldn't be written is lost output, as a report is.
+if [ -c /dev/full ]; then
+  for option in --help -h; do
+    expect_exit 3 sh -c '"$PROGRAM" "$1" > /dev/full' sh "$option"
+    expect_text err 'the output is incomplete'
+  done
+fi
