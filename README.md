@@ -7,7 +7,7 @@ If a set of forecasts is sound, the real wind is equally likely to land in any p
     out/windrank --alpha 0.01 < examples/winds.csv
     out/windrank --forecasts m,control export.csv
 
-`--alpha` is the chance that you accept of any false alarm in the whole report, 0.05 by default. The exit code is 0 for a report, with or without faults, 1 for a mistake in the data, 2 for a wrong option or an unreadable file, 3 if the report couldn't be written, and 141 if its pipe was closed, as by `head`.
+`--alpha` is the chance that you accept of any false alarm in the whole report, 0.05 by default. The exit code is 0 for a report, with or without faults, 1 for a mistake in the data, 2 for a wrong option or an unreadable file, 3 if the report or the help couldn't be written, and 141 if its pipe was closed, as by `head`.
 
 ## The input
 A CSV file with a row for each case, and winds in whole knots. The example's are made up.

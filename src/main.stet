@@ -54,7 +54,10 @@ fn run(options: Options) {
     fail Failure.wrong_option("--forecasts: {e.reason}")
   }
 
-  output = report.render(sample, verdict.judge(sample.airports, options.alpha else default_alpha))
+  print(report.render(sample, verdict.judge(sample.airports, options.alpha else default_alpha)))
+}
+
+fn print(output: Str) {
   io.with_stdout(printer => printer(output)) catch e {
     fail Failure.write_failed("the output is incomplete: {e.text()}")
   }
@@ -65,15 +68,23 @@ fn report_error(exit_code: u8, message: Str) -> u8 {
   io.report(exit_code, "windrank: {system.unquoted_line(message)}")
 }
 
+fn report_failure(failure: Failure) -> u8 {
+  match failure {
+    :bad_input(message) => report_error(1, message)
+    :wrong_option(message) | :read_failed(message) => report_error(2, message)
+    :write_failed(message) => report_error(3, message)
+  }
+}
+
 fn main() -> u8 {
-  options = cli.read<Options>("windrank") catch e { return cli.report(e) }
-  run(options) catch failure {
-    return match failure {
-      :bad_input(message) => report_error(1, message)
-      :wrong_option(message) | :read_failed(message) => report_error(2, message)
-      :write_failed(message) => report_error(3, message)
-    }
+  options = cli.read<Options>("windrank", prints_help: false) catch e {
+    if e.reason is not :help { return cli.report(e) }
+
+    // The library would exit with 101 if it couldn't write the help.
+    print(e.help.map(line => "{line}\n").join("")) catch failure { return report_failure(failure) }
+    return 0
   }
 
+  run(options) catch failure { return report_failure(failure) }
   0
 }
