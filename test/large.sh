@@ -48,3 +48,14 @@ expect_line '^RAGGED: the forecasts look biased low'
 expect_line 'leans high .* at most .* YES'
 expect_line '^"at most": '
 test "$(sed '/^RAGGED/,/too wide/d' out | grep -c ' at most ')" = 0
+
+# A repeat is found however far it is from its case, without comparing every pair of rows.
+{
+  echo "airport,case,observed,f1"
+  seq -f 'EGLL,%g,7,6' 200000
+  echo "EGLL,1,8,9"
+} > in
+code=0
+timeout 50 "$PROGRAM" in > out 2>&1 || code=$?
+test "$code" = 1
+expect_line '^windrank: line 200002: .* as line 2$'
