@@ -47,7 +47,7 @@ This is one of the example's three airports:
 - **Weight.** Each case weighs one, shared equally among the ranks that the wind ties for. In this histogram, a case with missing forecasts has its ranks stretched to span the fullest case's.
 - **Seen** is the cases' mean score, each on its own number of ranks. For leaning high, rank r of n scores (r - 1/2) / n. For landing at the extremes, the first and last ranks score 1 and the others 0. The other two scores are 1 minus those.
 - **Chance** is how often sound forecasts would score that much or more. It counts all the ways of choosing which of each case's values was the observed one, so ties stay as they were.
-- **Found** is `YES` if the chance is at or below alpha divided by the number of tests, which is four for each airport. It's `can't tell` if no choice could have passed, as with few cases or many calms. With only one forecast in each case, "too narrow" and "too wide" can never tell.
+- **Found** is `YES` if the chance is at or below alpha divided by the number of tests, which is four for each airport (Bonferroni's adjustment). It's `can't tell` if no choice could have passed, as with few cases or many calms. With only one forecast in each case, "too narrow" and "too wide" can never tell.
 
 "Biased low" means that the forecasts were weaker than the wind. A strong bias also puts the wind at an extreme, so correct a bias before you trust "too narrow" beside it.
 
@@ -76,6 +76,6 @@ These start from each airport's cases, once they've been read, and end at the ex
 - That the whole report, with all its tests together, accuses sound forecasts no more often than alpha. This tries every reshuffling of small samples.
 - That four dozen larger cases with gaps are still counted exactly, on samples of 16 and 30 forecasts, and that a bound is within 3% of the exact chance, on one sample.
 - That an exact count is given up before it fills the memory.
-- That a run finishes, without a panic. The scripts try up to 365 cases, and up to 60 forecasts.
+- That a run finishes, without a panic. The scripts get reports on up to 365 cases, and up to 60 forecasts.
 
 Overflow and indexes that aren't proved safe are checked at run time, and would stop the run with no report.
