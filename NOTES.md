@@ -1,8 +1,7 @@
 # Notes
 
 ## Open questions about the spec
-- **Should a bias hide "too narrow"?** A strong bias also puts the wind at an extreme. Both faults are reported, since each passed its own test.
-- **Is a column with no name a reference column, with `--forecasts`?** It's still a mistake. Such a column usually holds row numbers, which would hide every repeated case. The alternative is to accept it like any other remaining column.
+None.
 
 ## Rules that must always hold
 1. Each case weighs exactly one, shared equally among the ranks that the wind ties for.
@@ -12,10 +11,13 @@
 5. Sound forecasts are accused no more often than the user allowed, however many airports there are.
 6. No row is dropped or misread silently.
 7. What's printed after "at most" is never below the exact chance, and up to nine forecasts never need it.
-8. "No" is never said of a test that no choice of observed winds could have passed, nor "can't tell" of one that some choice could.
+8. "No" is never said of a test that no choice of observed winds could have passed, nor "can't tell" of one that some choice could. With `--bias`, this applies to each bias separately.
 9. Only the columns that the user named, or the `f` columns if none were named, are ranked as forecasts.
 10. No report counts two cases with the same airport and reference cells, unless they have none filled in.
 11. No report rests on a wind above 250 knots.
+12. With `--bias`, a fault of spread gets YES only if its exact chance passes the threshold at every bias between the printed limits.
+13. Where forecasts are sound once some whole-knot bias is taken out, a report with `--bias` gives limits that miss it, or a YES for spread, no more often than alpha.
+14. The same airports have a fault in their headline with `--bias` as without it.
 
 ## Other rules
 - Airports are reported in alphabetical order, in capitals, and `egll` is the same as `EGLL`. Column names and missing marks ignore case too, and spaces around a cell are dropped.
@@ -29,3 +31,6 @@
 - `--alpha` is above 0 and below 1, with at most nine decimal places.
 - The names in `--forecasts` are compared as column names are, and a column that two of them take counts once. If the option is given twice, the last one is used.
 - A name that's empty or reserved is refused before the file is read. One that takes no column is only blamed if the header is otherwise sound.
+- With `--bias`, if an exact chance and a bound are equal and the largest of those tried, the chance is shown as exact, since no other bias can have a larger one.
+- With `--bias`, zero has no sign, as an estimate or a limit. An absent limit is omitted, and if both are, the line says "no limits found".
+- Without `--bias`, if any airport has YES for both a bias and "too narrow", the report's last note advises `--bias`.
