@@ -393,3 +393,50 @@ test "the default that --help shows is the one that a report uses" with scenario
     expect run_command("small.csv").stdout.contains("Threshold: {shown} / ")
   })
 }
+
+const weak_file = """
+  airport,observed,f1,f2,f3,f4
+  EGLL,18,9,17,14,14
+  EGLL,11,6,6,4,6
+  EGLL,10,12,7,9,9
+  EGLL,13,8,9,1,8
+  EGLL,14,9,13,8,10
+  EGLL,3,4,0,0,8
+  EGLL,12,6,7,4,4
+  EGLL,10,1,6,2,6
+  EGLL,6,8,7,3,1
+  EGLL,8,5,3,6,7
+  EGLL,10,5,8,6,8
+  EGLL,10,10,6,5,7
+  EGLL,8,3,5,7,1
+  EGLL,13,9,9,11,6
+  """
+
+test "a report with a bias and \"too narrow\" ends by advising --bias" with scenarios {
+  expected = """
+    Forecasts: f1, f2, f3, f4
+    Threshold: 0.05 / 4 tests = 0.0125
+
+    EGLL: the forecasts look biased low and too narrow
+      14 cases
+
+      Rank  Weight
+         1    0.00
+         2    0.00
+         3    2.00  ########
+         4    1.50  ######
+         5   10.50  ########################################
+
+      Fault        The wind                Seen  Expected  Chance   Found
+      biased low   leans high             82.1%     50.0%  1.73e-6  YES
+      biased high  leans low              17.9%     50.0%  1.00     no
+      too narrow   lands at the extremes  75.0%     40.0%  0.00436  YES
+      too wide     avoids the extremes    25.0%     60.0%  0.998    no
+
+    "too narrow" beside a bias may be due to the bias alone. Use --bias to tell them apart.
+
+    """
+  with_tool(() => {
+    expect run_command("", input: weak_file) == CommandResult { stdout: expected }
+  })
+}

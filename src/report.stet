@@ -22,6 +22,11 @@ const bound_note = """
 
   """
 
+const bias_note = """
+  "too narrow" beside a bias may be due to the bias alone. Use --bias to tell them apart.
+
+  """
+
 pub fn render(sample: Sample, judged: Verdict) -> Text {
   var sections: List<Text> = [introduction(sample, judged)]
   for airport in judged.airports {
@@ -31,8 +36,15 @@ pub fn render(sample: Sample, judged: Verdict) -> Text {
   findings = judged.airports.flat_map(airport => copy airport.findings)
   if findings.any(finding => finding.outcome is :untestable) { sections.push(untestable_note) }
   if findings.any(finding => not finding.test.chance.is_exact) { sections.push(bound_note) }
+  if judged.airports.any(may_be_bias_alone) { sections.push(bias_note) }
 
   sections.join("\n")
+}
+
+// A strong bias also puts the wind at an extreme.
+fn may_be_bias_alone(judged: AirportVerdict) -> Bool {
+  declared = judged.declared()
+  declared.has(:too_narrow) and (declared.has(:biased_low) or declared.has(:biased_high))
 }
 
 fn introduction(sample: Sample, judged: Verdict) -> Text {

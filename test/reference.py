@@ -145,7 +145,7 @@ def check_report(sample, alpha="0.05", bounds=()):
     gone = 2 + [row.split(",")[0] for row in rows].index("GONE")
     assert left_out == [f"Left out: line {gone}, GONE, has no forecasts"], left_out
 
-    words = set()
+    words, advises_bias = set(), False
     for name, cases in sorted(sample.items()):
         title, size = next(blocks)
         short = sum(len(values) <= width for values in cases)
@@ -161,9 +161,11 @@ def check_report(sample, alpha="0.05", bounds=()):
         found = [row[5] for row in findings]
         assert title == f"{name}: {headline(found)}", title
         words.update(found)
+        advises_bias |= "YES" in found[:2] and found[2] == "YES"
 
-    notes = [block[0].split(":")[0] for block in blocks]
-    assert notes == ['"can\'t tell"'] * ("can't tell" in words) + ['"at most"'] * bool(bounds), notes
+    notes = [block[0].split('"')[1] for block in blocks]
+    due = {"can't tell": "can't tell" in words, "at most": bounds, "too narrow": advises_bias}
+    assert notes == [note for note in due if due[note]], notes
     return words
 
 
