@@ -123,11 +123,17 @@ pub fn run_test(fault: Fault, cases: [Case]) -> Test {
   proof odds.tail_is_not_empty(draws, 0, 1)
   Test {
     fault,
-    seen: fraction.mean(cases.map(case => observed_score(fault, case))),
+    seen: mean_score(fault, cases),
     expected: fraction.mean(cases.map(case => fraction.mean(possible_scores(fault, case)))),
     chance: odds.tail_chance(draws),
     smallest_chance: odds.smallest_tail(draws),
   }
+}
+
+pub fn mean_score(fault: Fault, cases: [Case]) -> Fraction {
+  require cases.size >= 1
+
+  fraction.mean(cases.map(case => observed_score(fault, case)))
 }
 
 // What one rank scores by itself, in units of 1 / (2 * ranks). Ranks are counted from 0, and each
