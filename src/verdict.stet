@@ -91,16 +91,17 @@ pub fn judge(airports: [Airport], alpha: Alpha) -> Verdict {
 fn judge_airport(airport: Airport, threshold: Fraction) -> AirportVerdict {
   AirportVerdict {
     airport,
-    findings: Fault.all.map(fault => finding_for(fault, airport, threshold)),
+    findings: Fault.all.map(fault => finding_for(fault, airport.cases, threshold)),
   }
 }
 
-fn finding_for(fault: Fault, airport: Airport, threshold: Fraction) -> Finding {
-  claim result.test.fault == fault and result.test.has_true_chance(airport.cases)
-  claim is_sound(result, airport.cases, threshold.ratio())
+pub fn finding_for(fault: Fault, cases: [Case], threshold: Fraction) -> Finding {
+  require cases.size >= 1
+  claim result.test.fault == fault and result.test.has_true_chance(cases)
+  claim is_sound(result, cases, threshold.ratio())
 
-  test = faults.run_test(fault, airport.cases)
-  spec totals = faults.possible_totals(fault, airport.cases)
+  test = faults.run_test(fault, cases)
+  spec totals = faults.possible_totals(fault, cases)
   proof smallest_tail_decides(test.smallest_chance.top(), totals, threshold.ratio())
   Finding { test, outcome: outcome_of(test, threshold) }
 }

@@ -1,0 +1,43 @@
+// Finds which biases an airport's cases rule out.
+import ./bias { Bias, max_bias }
+import ./faults { Fault }
+import ./fraction { Fraction }
+import ./ranks { Case }
+import ./verdict
+
+// The bias is above `lower` and below `upper`. Either is none if no bias on that side is ruled out.
+pub data Limits { lower: Bias?, upper: Bias? }
+
+pub fn Limits.allow(self, knots: Bias) -> Bool {
+  (@lower is none or @lower is some(lower) and lower < knots)
+    and (@upper is none or @upper is some(upper) and knots < upper)
+}
+
+pub fn find(cases: [Case], threshold: Fraction) -> Limits {
+  require cases.size >= 1
+
+  Limits {
+    lower: end_of_run(:biased_high, -1, cases, threshold),
+    upper: end_of_run(:biased_low, 1, cases, threshold),
+  }
+}
+
+// The sign of the biases that a run starts from.
+type Side = Int where it == -1 or it == 1
+
+// Works inward from one end, and returns the last bias in the unbroken run that leaves the fault
+// declared. Ties change with the bias, so a run can break and resume, and a binary search could
+// step over the break.
+fn end_of_run(fault: Fault, side: Side, cases: [Case], threshold: Fraction) -> Bias? {
+  require cases.size >= 1
+
+  var last: Bias? = none
+  for distance in reverse -max_bias..max_bias + 1 {
+    knots = side * distance
+    tried = bias.take_out(cases, knots)
+    if verdict.finding_for(fault, tried, threshold).outcome is not :declared { break }
+    last = knots
+  }
+
+  last
+}
