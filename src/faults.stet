@@ -9,11 +9,11 @@ part proofs/faults
 
 // A fault is named for the forecasts, and its sign is what the wind does. So forecasts that are too
 // weak are biased low, and the wind then leans high.
-pub table Fault | title: Str    | sign: Str {
-  biased_low    | "biased low"  | "leans high"
-  biased_high   | "biased high" | "leans low"
-  too_narrow    | "too narrow"  | "lands at the extremes"
-  too_wide      | "too wide"    | "avoids the extremes"
+pub table Fault | title: Str    | sign: Str               | is_spread: Bool {
+  biased_low    | "biased low"  | "leans high"            | false
+  biased_high   | "biased high" | "leans low"             | false
+  too_narrow    | "too narrow"  | "lands at the extremes" | true
+  too_wide      | "too wide"    | "avoids the extremes"   | true
 }
 
 pub data Test {

@@ -1,4 +1,5 @@
 // Decides which faults to declare, allowing for how many tests were made.
+import ./correction { Correction }
 import ./faults { Fault, Test }
 import ./fraction { Fraction }
 import ./input { Airport }
@@ -20,11 +21,17 @@ pub data Verdict {
   airports: List<AirportVerdict>,
 }
 
-pub data AirportVerdict { airport: Airport, findings: List<Finding> }
+pub data AirportVerdict {
+  airport: Airport,
+  findings: List<Finding>,
+  correction: Correction? = none,  // The bias that the findings for spread allow for.
+}
+
 pub data Finding { test: Test, outcome: Outcome }
 
 pub table Outcome | word: Str {
   declared        | "YES"
+  if_unbiased     | "if unbiased"  // Declared at first, but not at every bias that's allowed.
   not_found       | "no"
   untestable      | "can't tell"
 }
@@ -43,6 +50,7 @@ spec fn is_sound(finding: Finding, cases: [Case], threshold: Ratio) -> Bool {
   could_pass = any total in totals { passes(totals, total, threshold) }
   match finding.outcome {
     :declared => seen_passes
+    :if_unbiased => false  // One test alone never says this.
     :not_found => could_pass and not (seen_passes and finding.test.chance.is_exact)
     :untestable => not could_pass and not seen_passes
   }

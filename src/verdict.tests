@@ -36,7 +36,7 @@ test "another airport's tests tighten the threshold" {
 
 // Returns every sample that comes of swapping each case's wind with one of its forecasts, or none.
 // If the forecasts are sound, these samples are equally likely.
-fn reshuffled(cases: [Case]) -> List<List<Case>> {
+pub fn reshuffled(cases: [Case]) -> List<List<Case>> {
   var samples: List<List<Case>> = [[]]
   for case in cases {
     var choices: List<Case> = [case]

@@ -1,0 +1,81 @@
+import ./faults { SmallCase }
+import ./input { Airport }
+import ./ranks { Case }
+
+type Percent = Int where 1 <= it <= 99
+type SmallBias = Int where -4 <= it <= 4
+
+test combined {
+  [:declared, :declared], true                => :declared
+  [:declared, :not_found, :untestable], true  => :if_unbiased
+  [:declared, :not_found, :untestable], false => :untestable
+  [:declared, :not_found], false              => :not_found
+}
+
+test "the larger chance keeps its own mark, and an exact one wins a tie" {
+  exact = Chance { value: Fraction(1, 2), is_exact: true }
+  (top, is_larger) = each((1, false), (2, false), (3, true))
+  bound = Chance { value: Fraction(top, 4), is_exact: false }
+  expected = if is_larger { bound } else { exact }
+  expect larger(exact, bound) == expected and larger(bound, exact) == expected
+}
+
+// Returns twelve cases for each of these winds, all with the same forecasts.
+fn outcomes_with(winds: [ranks.Knots]) -> List<Outcome> {
+  forecasts: List<ranks.Knots> = [10, 14, 18, 22]
+  cases = winds.flat_map(observed => List.filled(12, Case { observed, forecasts }))
+  judged = apply(verdict.judge([Airport { name: "X", cases }], 0.05))
+  judged.airports[0].findings.map(finding => finding.outcome)
+}
+
+test "a bias neither passes for a fault of spread, nor hides one" {
+  expect outcomes_with([16, 20, 24, 28, 32]) == [:declared, :not_found, :not_found, :not_found]
+  expect outcomes_with([23, 25]) == [:declared, :not_found, :not_found, :declared]
+  expect outcomes_with([5, 20, 35, 50]) == [:declared, :not_found, :declared, :not_found]
+}
+
+fn has_fault(judged: AirportVerdict) -> Bool {
+  judged.findings.any(finding => finding.outcome is :declared | :if_unbiased)
+}
+
+test "an airport has a fault with its bias taken out just if it had one before" (
+  first: SmallCase,
+  others: List<SmallCase>,
+  percent: Percent,
+) {
+  kinds = ([first] + others.first_items(3)).map(small => faults.case_of(small, 3))
+  cases = List.filled(each(1, 3, 6), kinds).join([])
+  plain = verdict.judge([Airport { name: "X", cases }], verdict.Alpha.units(percent * 10_000_000))
+  expect has_fault(apply(plain).airports[0]) == has_fault(plain.airports[0])
+}
+
+// Puts a bias into a sound case. A calm may stay calm, as it does when the bias is smaller than the
+// lull, since taking the bias out gives the same case either way.
+fn biased(case: Case, knots: Bias, keeps_calms: Bool) -> Case {
+  Case {
+    observed: raised(case.observed, max(-knots, 0), keeps_calms),
+    forecasts: case.forecasts.map(wind => raised(wind, max(knots, 0), keeps_calms)),
+  }
+}
+
+fn raised(wind: ranks.Knots, knots: Int, keeps_calms: Bool) -> ranks.Knots {
+  if wind == 0 and keeps_calms { 0 } else { wind + knots }
+}
+
+test "a true bias is missed, or a sound spread accused, no more often than the user allowed" (
+  three: (SmallCase, SmallCase, SmallCase),
+  knots: SmallBias,
+  keeps_calms: Bool,
+  percent: Percent,
+) {
+  alpha = verdict.Alpha.units(percent * 10_000_000)
+  samples = verdict.reshuffled([three.0, three.1, three.2].map(small => faults.case_of(small, 2)))
+  wronged = samples.count(sound => {
+    cases = sound.map(case => biased(case, knots, keeps_calms))
+    judged = apply(verdict.judge([Airport { name: "X", cases }], alpha)).airports[0]
+    found = judged.correction else panic("every airport gets a correction")
+    not found.limits.allow(knots) or judged.declared().any(fault => fault.is_spread)
+  })
+
+  expect wronged * 100 <= percent * samples.size
+}
