@@ -1,9 +1,10 @@
-// windrank [--alpha CHANCE] [--forecasts NAMES] [FILE]
+// windrank [--alpha CHANCE] [--bias] [--forecasts NAMES] [FILE]
 //
 // Reads the cases, and reports on each airport. Only this module reaches outside the program.
 import cli
 import io
 import system
+import ./correction
 import ./input
 import ./report
 import ./verdict
@@ -22,6 +23,7 @@ claim before verdict.judge(airports, _) {
 data Options {
   file: cli.FileOrDash?,
   alpha: verdict.Alpha?,  // the accepted chance of any false alarm (0.05 by default)
+  bias: Bool,             // give the bias in knots (+ is too strong), and judge spread without it
   forecasts: Text?,       // other names in place of f, such as m,control
 }
 
@@ -54,7 +56,8 @@ fn run(options: Options) {
     fail Failure.wrong_option("--forecasts: {e.reason}")
   }
 
-  print(report.render(sample, verdict.judge(sample.airports, options.alpha else default_alpha)))
+  plain = verdict.judge(sample.airports, options.alpha else default_alpha)
+  print(report.render(sample, if options.bias { correction.apply(plain) } else { plain }))
 }
 
 fn print(output: Str) {

@@ -1,10 +1,12 @@
 // Lays out the report for a terminal.
 import printf
 import unicode
+import ./bias { Bias }
+import ./correction { Correction }
 import ./fraction { Fraction, Significant }
 import ./input { Sample }
 import ./odds { Chance }
-import ./ranks
+import ./ranks { Case }
 import ./verdict { AirportVerdict, Finding, Verdict }
 
 const longest_bar = 40
@@ -43,6 +45,8 @@ pub fn render(sample: Sample, judged: Verdict) -> Text {
 
 // A strong bias also puts the wind at an extreme.
 fn may_be_bias_alone(judged: AirportVerdict) -> Bool {
+  if judged.correction is not none { return false }
+
   declared = judged.declared()
   declared.has(:too_narrow) and (declared.has(:biased_low) or declared.has(:biased_high))
 }
@@ -67,13 +71,40 @@ fn airport_section(judged: AirportVerdict, forecast_count: Int) -> Text {
   incomplete = cases.count(case => case.forecasts.size < forecast_count)
   if incomplete > 0 { text.add(", {incomplete} with missing forecasts") }
 
-  "{text}\n\n{histogram_table(ranks.histogram(cases))}\n{findings_table(judged.findings)}"
+  found = judged.correction else return "{text}\n\n{tables(cases, judged.findings)}"
+  leaning = tables(cases, judged.findings.filter(finding => not finding.test.fault.is_spread))
+  spread = tables(
+    bias.take_out(cases, found.estimate),
+    judged.findings.filter(finding => finding.test.fault.is_spread),
+  )
+  "{text}\n\n{leaning}\n  {bias_line(found)}\n\n{spread}"
+}
+
+fn tables(cases: [Case], findings: [Finding]) -> Text {
+  "{histogram_table(ranks.histogram(cases))}\n{findings_table(findings)}"
+}
+
+fn bias_line(found: Correction) -> Text {
+  var limits = List<Text>()
+  if found.limits.lower is some(lower) { limits.push("above {signed(lower)}") }
+  if found.limits.upper is some(upper) { limits.push("below {signed(upper)}") }
+  if limits.is_empty() { limits.push("no limits found") }
+
+  "Bias: {signed(found.estimate)} kt ({limits.join(", ")}). With it taken out:"
+}
+
+fn signed(knots: Bias) -> Text {
+  if knots > 0 { "+{knots}" } else { "{knots}" }
 }
 
 fn headline(judged: AirportVerdict) -> Text {
   declared = judged.declared()
   if not declared.is_empty() {
     return "the forecasts look {declared.map(fault => fault.title).join(" and ")}"
+  }
+
+  if judged.findings.first_where(finding => finding.outcome is :if_unbiased) is some(finding) {
+    return "the forecasts look {finding.test.fault.title} if unbiased"
   }
 
   untestable = judged.findings.count(finding => finding.outcome is :untestable)

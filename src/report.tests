@@ -1,6 +1,6 @@
 import ./faults { SmallCase }
 import ./input { Airport }
-import ./ranks { Case }
+import ./limits { Limits }
 
 test chance_text {
   Chance { value: Fraction(1, 3), is_exact: true }           => "0.333"
@@ -66,4 +66,14 @@ test "--bias is advised just if one airport has both a bias and \"too narrow\"" 
   expect not advises_bias([biased, narrow])
   expect not advises_bias([airport_with([15])])  // This is biased low and too wide.
   expect advises_bias([biased, airport_with([each(2, 25)]), narrow])
+}
+
+test "the line for a bias signs all but zero, and omits an absent limit" {
+  (estimate, limits, shown) = each(
+    (Bias(0), Limits { lower: -1, upper: 1 }, "0 kt (above -1, below +1)"),
+    (Bias(250), Limits { lower: 0, upper: none }, "+250 kt (above 0)"),
+    (Bias(-7), Limits { lower: none, upper: -3 }, "-7 kt (below -3)"),
+    (Bias(2), Limits { lower: none, upper: none }, "+2 kt (no limits found)"),
+  )
+  expect bias_line(Correction { estimate, limits }) == "Bias: {shown}. With it taken out:"
 }
