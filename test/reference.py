@@ -7,7 +7,8 @@ import subprocess
 from bisect import bisect_left
 from collections import Counter
 from fractions import Fraction
-from itertools import accumulate
+from functools import cache
+from itertools import accumulate, takewhile
 from math import ceil, floor, lcm, prod
 
 # A fault's sign, and what rank r of n scores, counting from 1.
@@ -87,25 +88,73 @@ def histogram_rows(cases):
     ]
 
 
-def check_finding(row, fault, cases, threshold, is_bound):
-    sign, score = FAULTS[fault]
-    rows = [[shared_score(score, values, wind) for wind in values] for values in cases]
-    seen = sum(scores[0] for scores in rows)
-    expected = sum(Fraction(sum(score(r + 1, n) for r in range(n)), n) for n in map(len, cases))
-    percents = [fixed(100 * total / len(cases), 1) + "%" for total in (seen, expected)]
+def take_out(cases, bias):
+    return tuple(
+        (max(observed + min(bias, 0), 0), *(max(wind - max(bias, 0), 0) for wind in forecasts))
+        for observed, *forecasts in cases
+    )
+
+
+@cache
+def odds_of(fault, cases):
+    """Returns the exact chance, the most that a bound may be, and the least that any winds give."""
+    rows = [[shared_score(FAULTS[fault][1], values, wind) for wind in values] for values in cases]
+    tail, seen = tail_of(rows), sum(scores[0] for scores in rows)
+    return tail(seen), tail(seen - Fraction(len(cases), 2520)), tail(sum(map(max, rows)))
+
+
+@cache
+def seen_of(fault, cases):
+    return sum(shared_score(FAULTS[fault][1], values, values[0]) for values in cases) / len(cases)
+
+
+def word_for(fault, cases, threshold):
+    chance, _, least = odds_of(fault, cases)
+    return "YES" if chance <= threshold else "no" if least <= threshold else "can't tell"
+
+
+def check_finding(row, fault, tried, threshold, is_bound, was_only_fault=False):
+    """`tried` has the cases for each bias that's tried, starting with those that are shown."""
+    (sign, score), shown = FAULTS[fault], tried[0]
+    expected = sum(Fraction(sum(score(r + 1, n) for r in range(n)), n) for n in map(len, shown))
+    percents = [fixed(100 * mean, 1) + "%" for mean in (seen_of(fault, shown), expected / len(shown))]
     assert row[:4] == [fault, sign, *percents], (row, percents)
 
-    tail = tail_of(rows)
-    chance, printed = tail(seen), Fraction(row[4].removeprefix("at most "))
+    chance, loosest, _ = map(max, zip(*(odds_of(fault, cases) for cases in tried)))
+    printed = Fraction(row[4].removeprefix("at most "))
     assert row[4].startswith("at most ") == is_bound, row
     if is_bound:
-        loosest = tail(seen - Fraction(len(cases), 2520))
         assert chance <= printed <= three_digits(loosest, ceil), (row, float(chance), float(loosest))
     else:
         assert printed == three_digits(chance), (row, float(chance))
 
-    could_pass = tail(sum(map(max, rows))) <= threshold
-    assert row[5:] == ["YES" if chance <= threshold else "no" if could_pass else "can't tell"], row
+    words = {word_for(fault, cases, threshold) for cases in tried}
+    applies = {
+        "YES": words == {"YES"},
+        "if unbiased": was_only_fault,
+        "can't tell": "can't tell" in words,
+        "no": True,
+    }
+    assert row[5:] == [next(word for word in applies if applies[word])], row
+
+
+def bias_of(cases, threshold):
+    """Returns the line that gives the bias, and the cases at each bias that's tried for spread."""
+    taken_out = {bias: take_out(cases, bias) for bias in range(-250, 251)}
+
+    def run(fault, biases):
+        return [*takewhile(lambda bias: word_for(fault, taken_out[bias], threshold) == "YES", biases)]
+
+    def signed(bias):
+        return f"{bias:+}" if bias else "0"
+
+    leans = {bias: seen_of("biased low", taken_out[bias]) - Fraction(1, 2) for bias in taken_out}
+    estimate = min(leans, key=lambda bias: (abs(leans[bias]), abs(bias)))
+    runs = {"above": run("biased high", taken_out), "below": run("biased low", reversed(taken_out))}
+    limits = ", ".join(f"{side} {signed(runs[side][-1])}" for side in runs if runs[side])
+    between = taken_out.keys() - runs["above"] - set(runs["below"])
+    line = f"  Bias: {signed(estimate)} kt ({limits or 'no limits found'}). With it taken out:"
+    return line, [taken_out[bias] for bias in (estimate, *between)]
 
 
 def headline(found):
@@ -113,12 +162,14 @@ def headline(found):
     untestable = found.count("can't tell")
     if declared:
         return "the forecasts look " + " and ".join(declared)
+    if "if unbiased" in found:
+        return f"the forecasts look {[*FAULTS][found.index('if unbiased')]} if unbiased"
     if untestable == 4:
         return "too little evidence to test"
     return "no fault found" + (f", but {untestable} of 4 tests can't tell" if untestable else "")
 
 
-def check_report(sample, alpha="0.05", bounds=()):
+def check_report(sample, alpha="0.05", bounds=(), with_bias=False):
     """Mixes the airports' rows, with gaps in any column, and returns the words under Found."""
     width = max(len(values) for cases in sample.values() for values in cases) - 1
     rows = ["GONE,5" + "," * width]  # An airport with no case doesn't tighten the threshold.
@@ -129,7 +180,7 @@ def check_report(sample, alpha="0.05", bounds=()):
     rng.shuffle(rows)
     columns = [f"f{n}" for n in range(width)]
     text = "\n".join([",".join(["airport", "observed", *columns]), *rows])
-    command = [os.environ["PROGRAM"], "--alpha", alpha]
+    command = [os.environ["PROGRAM"], "--alpha", alpha] + ["--bias"] * with_bias
     report = subprocess.run(command, input=text, capture_output=True, text=True, check=True).stdout
     blocks = iter(block.splitlines() for block in report.split("\n\n"))
 
@@ -145,23 +196,35 @@ def check_report(sample, alpha="0.05", bounds=()):
     gone = 2 + [row.split(",")[0] for row in rows].index("GONE")
     assert left_out == [f"Left out: line {gone}, GONE, has no forecasts"], left_out
 
+    def check_tables(faults, tried, declared=()):
+        assert next_table() == [["Rank", "Weight"], *histogram_rows(tried[0])]
+        header, *findings = next_table()
+        assert header == ["Fault", "The wind", "Seen", "Expected", "Chance", "Found"], header
+        assert len(findings) == len(faults), findings
+        for row, fault in zip(findings, faults):
+            check_finding(row, fault, tried, threshold, fault in bounds, declared == [fault])
+        return [row[5] for row in findings]
+
     words, advises_bias = set(), False
     for name, cases in sorted(sample.items()):
         title, size = next(blocks)
         short = sum(len(values) <= width for values in cases)
         count = f"  {len(cases)} case" + "s" * (len(cases) > 1)
         assert size == count + (f", {short} with missing forecasts" if short else ""), size
-        assert next_table() == [["Rank", "Weight"], *histogram_rows(cases)], name
 
-        header, *findings = next_table()
-        assert header == ["Fault", "The wind", "Seen", "Expected", "Chance", "Found"], header
-        assert len(findings) == len(FAULTS), findings
-        for row, fault in zip(findings, FAULTS):
-            check_finding(row, fault, cases, threshold, fault in bounds)
-        found = [row[5] for row in findings]
+        plain = tuple(map(tuple, cases))
+        if with_bias:
+            found = check_tables(["biased low", "biased high"], [plain])
+            line, tried = bias_of(cases, threshold)
+            assert next(blocks) == [line], (line, report)
+            declared = [fault for fault in FAULTS if word_for(fault, plain, threshold) == "YES"]
+            found += check_tables(["too narrow", "too wide"], tried, declared)
+            assert ("the forecasts look" in title) == bool(declared), title
+        else:
+            found = check_tables(FAULTS, [plain])
+            advises_bias |= "YES" in found[:2] and found[2] == "YES"
         assert title == f"{name}: {headline(found)}", title
         words.update(found)
-        advises_bias |= "YES" in found[:2] and found[2] == "YES"
 
     notes = [block[0].split('"')[1] for block in blocks]
     due = {"can't tell": "can't tell" in words, "at most": bounds, "too narrow": advises_bias}
@@ -202,3 +265,18 @@ for observed in ([4, 5, 6], [5, 6], [6]):
 
 # A year of cases, at the strictest alpha that can be given.
 check_report({"YEAR": [make_case(9, 1, 1, 3) for _ in range(365)]}, "0.000000001")
+
+# With --bias, from a few cases that give no limits to enough for a fault of spread to stand.
+words = set()
+for _ in range(20):
+    forecasts = rng.choice([1, 2, 3, 6])
+    sample = {
+        name: [make_case(*AIRPORTS[name], forecasts) for _ in range(rng.choice([2, 6, 12, 24]))]
+        for name in rng.sample(sorted(AIRPORTS), rng.randint(1, 2))
+    }
+    words |= check_report(sample, rng.choice(["0.01", "0.05", "0.5"]), with_bias=True)
+assert words == {"YES", "if unbiased", "no", "can't tell"}, words
+
+# Ties of these sizes leave the spread with a bound too.
+cases = [[rng.choice([3, 5, 7])] + [4] * size + [6] * size for size in SIZES]
+check_report({"TIED": cases}, bounds=FAULTS, with_bias=True)
