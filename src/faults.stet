@@ -215,7 +215,9 @@ fn possible_scores(fault: Fault, case: Case) -> List<Fraction> {
 }
 
 // Returns a draw for each case. The scores are as high as those seen if the gains reach zero.
-fn draws_for(fault: Fault, cases: [Case]) -> List<Gains> { cases.map(case => gains(fault, case)) }
+pub fn draws_for(fault: Fault, cases: [Case]) -> List<Gains> {
+  cases.map(case => gains(fault, case))
+}
 
 // Returns how much more than the observed wind each of the case's values would have scored.
 fn gains(fault: Fault, case: Case) -> Gains {

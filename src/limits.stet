@@ -2,8 +2,8 @@
 import ./bias { Bias, max_bias }
 import ./faults { Fault }
 import ./fraction { Fraction }
+import ./odds { Gains }
 import ./ranks { Case }
-import ./verdict
 
 // The bias is above `lower` and below `upper`. Either is none if no bias on that side is ruled out.
 pub data Limits { lower: Bias?, upper: Bias? }
@@ -31,12 +31,14 @@ type Side = Int where it == -1 or it == 1
 fn end_of_run(fault: Fault, side: Side, cases: [Case], threshold: Fraction) -> Bias? {
   require cases.size >= 1
 
-  var last: Bias? = none
+  var last: Bias? = none, passed = List<Gains>()
   for distance in reverse -max_bias..max_bias + 1 {
     knots = side * distance
-    tried = bias.take_out(cases, knots)
-    if verdict.finding_for(fault, tried, threshold).outcome is not :declared { break }
-    last = knots
+    draws = faults.draws_for(fault, bias.take_out(cases, knots))
+
+    // Most steps change no rank, and so need no count.
+    if draws != passed and not odds.tail_passes(draws, threshold) { break }
+    (last, passed) = (knots, draws)
   }
 
   last

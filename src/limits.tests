@@ -1,4 +1,5 @@
 import ./faults { SmallCase }
+import ./verdict
 
 type Percent = Int where 1 <= it <= 24  // With four tests, a threshold is below a quarter.
 

@@ -23,6 +23,9 @@ const spare_totals = 100_000
 // A common denominator up to this makes no more totals than that, so its count needs no limit.
 const small_scale = 2 * coarse_scale
 
+// Counts at these scales are far quicker than a full one, and give looser bounds.
+const rough_scales = [12, 120]
+
 // The number of ways to pick one gain from each draw.
 pub spec fn all_ways(draws: [Gains]) -> Int {
   claim result >= 1
@@ -79,6 +82,24 @@ pub fn tail_chance(draws: [Gains]) -> Chance {
   }
 
   chance_at_scale(draws, coarse_scale) else panic("a count with no limit isn't given up")
+}
+
+// Says whether `tail_chance` is at most the threshold, and is quick if it's well below.
+pub fn tail_passes(draws: [Gains], threshold: Fraction) -> Bool {
+  rough_scales.any(scale => rough_ceiling(draws, scale).is_at_most(threshold))
+    or tail_chance(draws).value.is_at_most(threshold)
+}
+
+// Returns a number that `tail_chance` can't be above, even if that's a bound.
+fn rough_ceiling(draws: [Gains], scale: Int) -> Fraction {
+  require scale >= 1
+
+  // This covers all that a bound can gain by its own rounding.
+  head_start: counting.Draw = [(draws.size * scale).ceil_div(coarse_scale)]
+  scaled = draws.map(gains => gains_in_units(gains, scale))
+  ways =
+    counting.count_ways([head_start] + scaled) else panic("a count with no limit isn't given up")
+  Fraction.of(ways, count_all_ways(draws))
 }
 
 // Returns the chance that every draw gives its highest gain, which is the least that a tail can be.

@@ -61,3 +61,22 @@ test "the coarse bound is within 3% of a small exact chance, for four dozen case
   expect exact.value.is_at_most(bound.value)
   expect bound.value.times(100).is_at_most(exact.value.times(103))
 }
+
+test "the quick test passes a threshold just when the chance does" (
+  rows: List<SmallDraw>,
+  threshold: (Denominator, Denominator),
+) {
+  draws = draws_of(rows)
+  chance = chance_by_hand(draws, Fraction(0))
+  limit = Fraction(threshold.0, threshold.1)
+  expect tail_passes(draws, limit) == chance.is_at_most(limit)
+  expect tail_passes(draws, chance) and not tail_passes(draws, chance.subtract(Fraction(1, 10_000)))
+}
+
+test "the quick test doesn't pass a threshold that only the exact chance would, and not its bound" {
+  draws: List<Gains> =
+    [1_000_000_007, 1_000_000_009, 998_244_353].map(prime => { [Fraction(0), Fraction(-1, prime)] })
+
+  expect chance_by_hand(draws, Fraction(0)).equals(Fraction(1, 8))
+  expect tail_chance(draws).value.equals(Fraction(1)) and not tail_passes(draws, Fraction(1, 2))
+}
