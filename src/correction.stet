@@ -3,8 +3,9 @@ import ./bias { Bias, max_bias }
 import ./faults { Fault, Test }
 import ./fraction { Fraction }
 import ./limits { Limits }
-import ./odds { Chance }
-import ./verdict { AirportVerdict, Finding, Outcome, Verdict }
+import ./odds { Chance, Gains }
+import ./ranks { Case }
+import ./verdict { AirportVerdict, Finding, Verdict }
 
 pub data Correction { estimate: Bias, limits: Limits }
 
@@ -24,27 +25,40 @@ fn corrected(plain: AirportVerdict, threshold: Fraction) -> AirportVerdict {
   AirportVerdict { airport: plain.airport, findings, correction }
 }
 
-// The estimate may be off, so the fault has to stand at every bias that the limits allow too.
 fn spread_finding(
   fault: Fault,
   plain: AirportVerdict,
   correction: Correction,
   threshold: Fraction,
 ) -> Finding {
-  cases = plain.airport.cases
-  estimated = verdict.finding_for(fault, bias.take_out(cases, correction.estimate), threshold)
-  var chance = copy estimated.test.chance, outcomes: List<Outcome> = [estimated.outcome]
-  for knots in -max_bias..max_bias + 1 {
-    if not correction.limits.allow(knots) { continue }
-    tried = verdict.finding_for(fault, bias.take_out(cases, knots), threshold)
-    chance = larger(chance, tried.test.chance)
-    outcomes.push(tried.outcome)
+  test = hardest_test(fault, plain.airport.cases, correction)
+  outcome = verdict.outcome_of(test, threshold)
+  if outcome is not :declared and plain.declared() == [fault] {
+    return Finding { test, outcome: :if_unbiased }
   }
 
-  Finding {
-    test: Test { ..estimated.test, chance },
-    outcome: combined(outcomes, was_only_fault: plain.declared() == [fault]),
+  Finding { test, outcome }
+}
+
+// Returns the test at the estimate, but with each chance the largest at any bias that's tried. So
+// it passes only if they all do, and can't tell if any one can't.
+fn hardest_test(fault: Fault, cases: [Case], correction: Correction) -> Test {
+  require cases.size >= 1
+
+  var test = faults.run_test(fault, bias.take_out(cases, correction.estimate))
+  var counted = List<Gains>()
+  for knots in -max_bias..max_bias + 1 {
+    if not correction.limits.allow(knots) { continue }
+    draws = faults.draws_for(fault, bias.take_out(cases, knots))
+    if draws == counted { continue }
+
+    test.chance = larger(test.chance, odds.tail_chance(draws))
+    smallest = odds.smallest_tail(draws)
+    if test.smallest_chance.is_at_most(smallest) { test.smallest_chance = smallest }
+    counted = draws
   }
+
+  test
 }
 
 // Of an exact chance and an equal bound, the exact one is certain to be the larger.
@@ -54,10 +68,4 @@ fn larger(a: Chance, b: Chance) -> Chance {
   }
 
   if a.value.is_at_most(b.value) { b } else { a }
-}
-
-fn combined(outcomes: [Outcome], was_only_fault: Bool) -> Outcome {
-  if outcomes.all(outcome => outcome is :declared) { return :declared }
-  if was_only_fault { return :if_unbiased }
-  if outcomes.has(:untestable) { :untestable } else { :not_found }
 }

@@ -1,16 +1,9 @@
 import ./faults { SmallCase }
 import ./input { Airport }
-import ./ranks { Case }
+import ./verdict { Outcome }
 
 type Percent = Int where 1 <= it <= 99
 type SmallBias = Int where -4 <= it <= 4
-
-test combined {
-  [:declared, :declared], true                => :declared
-  [:declared, :not_found, :untestable], true  => :if_unbiased
-  [:declared, :not_found, :untestable], false => :untestable
-  [:declared, :not_found], false              => :not_found
-}
 
 test "the larger chance keeps its own mark, and an exact one wins a tie" {
   exact = Chance { value: Fraction(1, 2), is_exact: true }
@@ -32,6 +25,41 @@ test "a bias neither passes for a fault of spread, nor hides one" {
   expect outcomes_with([16, 20, 24, 28, 32]) == [:declared, :not_found, :not_found, :not_found]
   expect outcomes_with([23, 25]) == [:declared, :not_found, :not_found, :declared]
   expect outcomes_with([5, 20, 35, 50]) == [:declared, :not_found, :declared, :not_found]
+}
+
+// Runs the whole test at each bias that's tried, and takes the first outcome that applies.
+fn model_outcome(tried: [Finding], was_only_fault: Bool) -> Outcome {
+  if tried.all(finding => finding.outcome is :declared) { return :declared }
+  if was_only_fault { return :if_unbiased }
+  if tried.any(finding => finding.outcome is :untestable) { :untestable } else { :not_found }
+}
+
+test "the findings for spread are those of testing every bias that's tried" (
+  first: SmallCase,
+  others: List<SmallCase>,
+  percent: Percent,
+) {
+  kinds = ([first] + others.first_items(3)).map(small => faults.case_of(small, 3))
+  cases = List.filled(each(1, 4), kinds).join([])
+  plain = verdict.judge([Airport { name: "X", cases }], verdict.Alpha.units(percent * 10_000_000))
+  judged = apply(plain).airports[0]
+  found = judged.correction else panic("every airport gets a correction")
+
+  // No wind is above 3, so a larger bias is the same as one of these.
+  near: List<Bias> = List.filled_by(9, index => index - 4)
+  biases = [found.estimate] + near.filter(knots => found.limits.allow(knots))
+  for finding in judged.findings[2..] {
+    fault = finding.test.fault
+    tried = biases.map(knots => {
+      verdict.finding_for(fault, bias.take_out(cases, knots), plain.threshold)
+    })
+
+    expect finding.outcome == model_outcome(tried, plain.airports[0].declared() == [fault])
+    expect finding.test.chance.value.equals(
+      fraction.highest(tried.map(one => one.test.chance.value))
+    )
+    expect finding.test.seen == tried[0].test.seen
+  }
 }
 
 fn has_fault(judged: AirportVerdict) -> Bool {

@@ -114,7 +114,7 @@ pub fn finding_for(fault: Fault, cases: [Case], threshold: Fraction) -> Finding 
   Finding { test, outcome: outcome_of(test, threshold) }
 }
 
-fn outcome_of(test: Test, threshold: Fraction) -> Outcome {
+pub fn outcome_of(test: Test, threshold: Fraction) -> Outcome {
   if test.chance.value.is_at_most(threshold) { return :declared }
   if test.smallest_chance.is_at_most(threshold) { :not_found } else { :untestable }
 }
