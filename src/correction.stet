@@ -1,5 +1,5 @@
 // Judges each airport's spread again, with its bias taken out.
-import ./bias { Bias, max_bias }
+import ./bias { Bias }
 import ./faults { Fault, Test }
 import ./fraction { Fraction }
 import ./limits { Limits }
@@ -47,12 +47,17 @@ fn hardest_test(fault: Fault, cases: [Case], correction: Correction) -> Test {
 
   var test = faults.run_test(fault, bias.take_out(cases, correction.estimate))
   var counted = List<Gains>()
-  for knots in -max_bias..max_bias + 1 {
-    if not correction.limits.allow(knots) { continue }
+
+  // The largest chance is usually at a limit, and once it's known a rough count does for the rest.
+  allowed = correction.limits.allowed()
+  for knots in allowed.last_items(1) + allowed {
     draws = faults.draws_for(fault, bias.take_out(cases, knots))
     if draws == counted { continue }
 
-    test.chance = larger(test.chance, odds.tail_chance(draws))
+    if not odds.is_well_below(draws, test.chance.value) {
+      test.chance = larger(test.chance, odds.tail_chance(draws))
+    }
+
     smallest = odds.smallest_tail(draws)
     if test.smallest_chance.is_at_most(smallest) { test.smallest_chance = smallest }
     counted = draws

@@ -13,6 +13,16 @@ pub fn Limits.allow(self, knots: Bias) -> Bool {
     and (@upper is none or @upper is some(upper) and knots < upper)
 }
 
+// Lists the biases between the limits, from the lowest.
+pub fn Limits.allowed(self) -> List<Bias> {
+  var biases = List<Bias>()
+  for knots in -max_bias..max_bias + 1 {
+    if @allow(knots) { biases.push(knots) }
+  }
+
+  biases
+}
+
 pub fn find(cases: [Case], threshold: Fraction) -> Limits {
   require cases.size >= 1
 

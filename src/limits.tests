@@ -39,7 +39,9 @@ test "a run ends at its first break, even if it resumes" {
 test "a bias at a limit is ruled out, and a missing limit rules out nothing" {
   limits = Limits { lower: -1, upper: 2 }
   expect [-2, -1, 0, 1, 2, 3].filter(knots => limits.allow(knots)) == [0, 1]
+  expect limits.allowed() == [0, 1]
   expect Limits { lower: none, upper: none }.allow(each(-250, 250))
+  expect Limits { lower: none, upper: none }.allowed().size == 501
 }
 
 // Runs the whole test at each bias in turn.

@@ -86,8 +86,12 @@ pub fn tail_chance(draws: [Gains]) -> Chance {
 
 // Says whether `tail_chance` is at most the threshold, and is quick if it's well below.
 pub fn tail_passes(draws: [Gains], threshold: Fraction) -> Bool {
-  rough_scales.any(scale => rough_ceiling(draws, scale).is_at_most(threshold))
-    or tail_chance(draws).value.is_at_most(threshold)
+  is_well_below(draws, threshold) or tail_chance(draws).value.is_at_most(threshold)
+}
+
+// Says whether a rough count is enough to show that `tail_chance` is below the limit.
+pub fn is_well_below(draws: [Gains], limit: Fraction) -> Bool {
+  rough_scales.any(scale => not limit.is_at_most(rough_ceiling(draws, scale)))
 }
 
 // Returns a number that `tail_chance` can't be above, even if that's a bound.

@@ -69,6 +69,7 @@ test "the quick test passes a threshold just when the chance does" (
   draws = draws_of(rows)
   chance = chance_by_hand(draws, Fraction(0))
   limit = Fraction(threshold.0, threshold.1)
+  expect not is_well_below(draws, chance)
   expect tail_passes(draws, limit) == chance.is_at_most(limit)
   expect tail_passes(draws, chance) and not tail_passes(draws, chance.subtract(Fraction(1, 10_000)))
 }

@@ -4,14 +4,21 @@ set -eu
 
 # Writes cases for one airport: NAME CASES FORECASTS MISSING BIAS. Case i lacks i % MISSING
 # forecasts, the winds are light enough to tie often, and the observed one is BIAS knots stronger.
+# They stray up to $reach knots from a mean that's a little above $usual.
+reach=6
+usual=0
 airport() {
-  awk -v name="$1" -v cases="$2" -v forecasts="$3" -v missing="$4" -v bias="$5" '
+  awk -v name="$1" -v cases="$2" -v forecasts="$3" -v missing="$4" -v bias="$5" \
+    -v reach="$reach" -v usual="$usual" '
     function draw(n) { seed = seed * 16807 % 2147483647; return seed % n }
-    function wind(mean) { knots = mean + draw(7) + draw(7) - 6; return knots < 0 ? 0 : knots }
+    function wind(mean) {
+      knots = mean + draw(reach + 1) + draw(reach + 1) - reach
+      return knots < 0 ? 0 : knots
+    }
     BEGIN {
       seed = 12345
       for (i = 0; i < cases; i++) {
-        mean = draw(10)
+        mean = usual + draw(10)
         row = name "," wind(mean + bias)
         for (f = 0; f < 50; f++) row = row "," (f < forecasts - i % missing ? wind(mean) : "")
         print row
@@ -48,6 +55,30 @@ expect_line '^RAGGED: the forecasts look biased low'
 expect_line 'leans high .* at most .* YES'
 expect_line '^"at most": '
 test "$(sed '/^RAGGED/,/too wide/d' out | grep -c ' at most ')" = 0
+
+# With --bias, four dozen cases of 20 forecasts take under ten seconds: USUAL REACH BIAS.
+run_with_bias() {
+  usual=$1
+  reach=$2
+  {
+    echo "airport,observed,$(seq -s, -f 'f%g' 50)"
+    airport GAPS 48 20 4 "$3"
+  } > in
+  timeout 10 "$PROGRAM" --bias in > out
+}
+
+run_with_bias 8 6 3
+expect_line '^GAPS: the forecasts look biased low$'
+expect_line 'Bias: -3 kt (above -4, below -2)'
+
+# Widely spread winds change their ranks at almost every bias, and calms add ties of every size.
+run_with_bias 120 100 0
+expect_line '^GAPS: no fault found$'
+expect_line 'Bias: +3 kt (above -12, below +18)'
+
+run_with_bias -20 100 30
+expect_line '^GAPS: the forecasts look biased low$'
+expect_line 'Bias: -23 kt (above -34, below -10)'
 
 # A repeat is found however far it is from its case, without comparing every pair of rows.
 {
