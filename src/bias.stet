@@ -8,9 +8,25 @@ pub const max_bias = ranks.max_knots
 // A bias is positive when the forecasts are too strong.
 pub type Bias = Int where -max_bias <= it <= max_bias
 
+// The cases with a bias taken out, for claims.
+pub spec fn without(cases: [Case], knots: Int) -> [Case] {
+  cases.map(case => {
+    if knots >= 0 {
+      Case {
+        ..case,
+        forecasts: case.forecasts.map(wind => if wind > knots { wind - knots } else { 0 }),
+      }
+    } else {
+      Case { ..case, observed: if case.observed > -knots { case.observed + knots } else { 0 } }
+    }
+  })
+}
+
 // Lowers whichever side is too strong. Raising the other would turn its calms into winds, though a
 // calm may stand for anything up to the bias.
 pub fn take_out(cases: [Case], knots: Bias) -> List<Case> {
+  claim result == without(cases, knots)
+
   cases.map(case => Case {
     observed: lowered(case.observed, max(-knots, 0)),
     forecasts: case.forecasts.map(forecast => lowered(forecast, max(knots, 0))),

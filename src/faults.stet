@@ -46,6 +46,12 @@ pub spec fn seen_total(fault: Fault, cases: [Case]) -> Ratio {
   ratio.total(cases.map(case => wind_score(fault, case, case.observed)))
 }
 
+// The share of those ways that score as much as was seen.
+pub spec fn exact_chance(fault: Fault, cases: [Case]) -> Ratio {
+  totals = possible_totals(fault, cases)
+  Ratio { top: tails.reaching(totals, seen_total(fault, cases)), bottom: max(totals.size, 1) }
+}
+
 // The odds depend on each case's values, and not on which of them was observed.
 pub proof fn reshuffling_keeps_the_odds(
   fault: Fault,
@@ -216,7 +222,14 @@ fn possible_scores(fault: Fault, case: Case) -> List<Fraction> {
 
 // Returns a draw for each case. The scores are as high as those seen if the gains reach zero.
 pub fn draws_for(fault: Fault, cases: [Case]) -> List<Gains> {
-  cases.map(case => gains(fault, case))
+  claim odds.exact_tail(result) == exact_chance(fault, cases)
+
+  draws = cases.map(case => gains(fault, case))
+  spec rows = cases.map(case => wind_scores(fault, case))
+  spec seen = cases.map(case => wind_score(fault, case, case.observed))
+  proof gains_count_scores(draws, rows, seen, ratio.whole(0), seen_total(fault, cases))
+  proof ways_are_totals(draws, rows)
+  draws
 }
 
 // Returns how much more than the observed wind each of the case's values would have scored.

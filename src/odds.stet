@@ -2,7 +2,7 @@
 import big { Integer }
 import ./counting
 import ./fraction { Fraction }
-import ./ratio
+import ./ratio { Ratio }
 import ./tails
 
 part proofs/odds
@@ -47,6 +47,10 @@ pub spec fn tail_ways(draws: [Gains], top: Int, bottom: Int) -> Int {
   })
 }
 
+pub spec fn exact_tail(draws: [Gains]) -> Ratio {
+  Ratio { top: tail_ways(draws, 0, 1), bottom: all_ways(draws) }
+}
+
 // A chance is never understated, and one that says it's exact is.
 pub spec fn is_tail_of(chance: Chance, draws: [Gains]) -> Bool {
   chance.value.bottom() == all_ways(draws)
@@ -86,21 +90,38 @@ pub fn tail_chance(draws: [Gains]) -> Chance {
 
 // Says whether `tail_chance` is at most the threshold, and is quick if it's well below.
 pub fn tail_passes(draws: [Gains], threshold: Fraction) -> Bool {
+  claim if tail_chance(draws) returns chance {
+    result == chance.value.ratio().is_at_most(threshold.ratio())
+  }
+
+  claim if result { exact_tail(draws).is_at_most(threshold.ratio()) }
+
   is_well_below(draws, threshold) or tail_chance(draws).value.is_at_most(threshold)
 }
 
 // Says whether a rough count is enough to show that `tail_chance` is below the limit.
 pub fn is_well_below(draws: [Gains], limit: Fraction) -> Bool {
+  claim if tail_chance(draws) returns chance {
+    if result { not limit.ratio().is_at_most(chance.value.ratio()) }
+  }
+
+  claim if result { exact_tail(draws).is_at_most(limit.ratio()) }
+
   rough_scales.any(scale => not limit.is_at_most(rough_ceiling(draws, scale)))
 }
 
 // Returns a number that `tail_chance` can't be above, even if that's a bound.
 fn rough_ceiling(draws: [Gains], scale: Int) -> Fraction {
   require scale >= 1
+  claim result.bottom() == all_ways(draws)
+  claim result.top() >= tail_ways(draws, 0, 1)
+    and result.top() >= tail_ways(draws, draws.size, 2520)
 
   // This covers all that a bound can gain by its own rounding.
   head_start: counting.Draw = [(draws.size * scale).ceil_div(coarse_scale)]
   scaled = draws.map(gains => gains_in_units(gains, scale))
+  proof rounding_up_adds_ways(draws, scaled, scale, 0, 1, head_start[0])
+  proof rounding_up_adds_ways(draws, scaled, scale, draws.size, 2520, head_start[0])
   ways =
     counting.count_ways([head_start] + scaled) else panic("a count with no limit isn't given up")
   Fraction.of(ways, count_all_ways(draws))
