@@ -5,16 +5,110 @@ import ./fraction { Fraction }
 import ./limits { Limits }
 import ./odds { Chance, Gains }
 import ./ranks { Case }
+import ./ratio { Ratio }
 import ./verdict { AirportVerdict, Finding, Verdict }
 
 pub data Correction { estimate: Bias, limits: Limits }
 
+spec fn Correction.is_between_limits(self, knots: Int) -> Bool {
+  (if @limits.lower is some(lower) { lower < knots })
+    and if @limits.upper is some(upper) { knots < upper }
+}
+
+spec fn Correction.tries(self, knots: Int) -> Bool {
+  knots == @estimate or @is_between_limits(knots)
+}
+
+// Whether no bias that's tried has a larger exact chance, and one has this chance unless it's a
+// bound.
+spec fn is_largest_chance(test: Test, cases: [Case], found: Correction) -> Bool {
+  shown = test.chance.value.ratio()
+  (every knots in -250..=250 {
+    if found.tries(knots) {
+      faults.exact_chance(test.fault, bias.without(cases, knots)).is_at_most(shown)
+    }
+  })
+    and if test.chance.is_exact {
+      any knots in -250..=250 {
+        found.tries(knots) and faults.exact_chance(test.fault, bias.without(cases, knots)) == shown
+      }
+    }
+}
+
+// Whether a fault of spread is declared only if it passes at every bias that's tried. It's "no"
+// only if it could have passed at each one, and "can't tell" only if at some it couldn't.
+spec fn is_sound(finding: Finding, cases: [Case], found: Correction, threshold: Ratio) -> Bool {
+  fault = finding.test.fault
+  could_pass = every knots in -250..=250 {
+    if found.tries(knots) {
+      faults.least_chance(fault, bias.without(cases, knots)).is_at_most(threshold)
+    }
+  }
+
+  match finding.outcome {
+    :declared => every knots in -250..=250 {
+      if found.tries(knots) { limits.passes_at(fault, cases, knots, threshold) }
+    }
+    :if_unbiased => true
+    :not_found => could_pass
+    :untestable => not could_pass
+  }
+}
+
+spec fn is_corrected(judged: AirportVerdict, plain: AirportVerdict, threshold: Ratio) -> Bool {
+  cases = plain.airport.cases
+  found = judged.correction else return false
+  judged.airport == plain.airport
+    and found.limits.are_sound(cases, threshold)
+    and judged.findings.size == plain.findings.size
+    and every index, finding in judged.findings {
+      finding.test.fault == plain.findings[index].test.fault
+        and if finding.test.fault is :too_narrow | :too_wide {
+          is_largest_chance(finding.test, cases, found)
+            and is_sound(finding, cases, found, threshold)
+        } else {
+          finding == plain.findings[index]
+        }
+    }
+}
+
+// Whichever bias is the true one, it's missed or the spread is accused only if one of the four
+// tests passes with it taken out. If the forecasts are then sound, that's a false alarm like any
+// other.
+pub proof fn a_wrong_answer_takes_a_false_alarm(
+  judged: AirportVerdict,
+  plain: AirportVerdict,
+  threshold: Ratio,
+  true_bias: Bias,
+) {
+  require is_corrected(judged, plain, threshold)
+
+  spec is_missed = judged.correction is some(found) and not found.is_between_limits(true_bias)
+  spec is_accused = any finding in judged.findings {
+    finding.test.fault is :too_narrow | :too_wide and finding.outcome is :declared
+  }
+
+  claim if is_missed or is_accused {
+    any fault: Fault {
+      limits.passes_at(fault, plain.airport.cases, true_bias, threshold)
+    }
+  }
+}
+
 // Gives each airport a correction, and new findings for spread. Those for leaning stay as they are.
 pub fn apply(plain: Verdict) -> Verdict {
+  claim identical(result, Verdict { ..plain, airports: result.airports })
+  claim result.airports.size == plain.airports.size
+  claim every at, judged in result.airports {
+    is_corrected(judged, plain.airports[at], plain.threshold.ratio())
+  }
+
   Verdict { ..plain, airports: plain.airports.map(judged => corrected(judged, plain.threshold)) }
 }
 
 fn corrected(plain: AirportVerdict, threshold: Fraction) -> AirportVerdict {
+  claim is_corrected(result, plain, threshold.ratio())
+
   cases = plain.airport.cases
   correction = Correction { estimate: bias.estimate(cases), limits: limits.find(cases, threshold) }
   findings = plain.findings.map(finding => {
@@ -31,8 +125,14 @@ fn spread_finding(
   correction: Correction,
   threshold: Fraction,
 ) -> Finding {
+  claim result.test.fault == fault
+    and is_largest_chance(result.test, plain.airport.cases, correction)
+  claim is_sound(result, plain.airport.cases, correction, threshold.ratio())
+
   test = hardest_test(fault, plain.airport.cases, correction)
   outcome = verdict.outcome_of(test, threshold)
+  proof ratio.order_is_transitive(test.chance.value.ratio(), threshold.ratio())
+  proof ratio.order_is_transitive(test.smallest_chance.ratio(), threshold.ratio())
   if outcome is not :declared and plain.declared() == [fault] {
     return Finding { test, outcome: :if_unbiased }
   }
@@ -44,26 +144,112 @@ fn spread_finding(
 // it passes only if they all do, and can't tell if any one can't.
 fn hardest_test(fault: Fault, cases: [Case], correction: Correction) -> Test {
   require cases.size >= 1
+  claim result.fault == fault and is_largest_chance(result, cases, correction)
+  claim every knots in -250..=250 {
+    if correction.tries(knots) {
+      faults.least_chance(fault, bias.without(cases, knots))
+        .is_at_most(result.smallest_chance.ratio())
+    }
+  }
+
+  claim any knots in -250..=250 {
+    correction.tries(knots)
+      and faults.least_chance(fault, bias.without(cases, knots)) == result.smallest_chance.ratio()
+  }
 
   var test = faults.run_test(fault, bias.take_out(cases, correction.estimate))
   var counted = List<Gains>()
+  spec var chance_at: Bias = correction.estimate
+  spec var smallest_at: Bias = correction.estimate
 
-  // The largest chance is usually at a limit, and once it's known a rough count does for the rest.
-  allowed = correction.limits.allowed()
-  for knots in allowed.last_items(1) + allowed {
+  order = order_to_try(correction)
+  for at, knots in order {
+    invariant test.fault == fault
+    invariant every done in [correction.estimate] + order[..at] {
+      faults.exact_chance(fault, bias.without(cases, done)).is_at_most(test.chance.value.ratio())
+        and faults.least_chance(fault, bias.without(cases, done))
+          .is_at_most(test.smallest_chance.ratio())
+    }
+
+    invariant counted.is_empty()
+      or odds.exact_tail(counted).is_at_most(test.chance.value.ratio())
+        and odds.least_tail(counted).is_at_most(test.smallest_chance.ratio())
+    invariant correction.tries(chance_at) and correction.tries(smallest_at)
+    invariant if test.chance.is_exact {
+      faults.exact_chance(fault, bias.without(cases, chance_at)) == test.chance.value.ratio()
+    }
+
+    invariant faults.least_chance(fault, bias.without(cases, smallest_at))
+      == test.smallest_chance.ratio()
+
+    prove order.has(knots) and correction.tries(knots)
     draws = faults.draws_for(fault, bias.take_out(cases, knots))
     if draws == counted { continue }
 
-    if not odds.is_well_below(draws, test.chance.value) {
-      test.chance = larger(test.chance, odds.tail_chance(draws))
+    test = harder(test, draws)
+    spec chance_at = if odds.exact_tail(draws) == test.chance.value.ratio() {
+      knots
+    } else {
+      chance_at
     }
 
-    smallest = odds.smallest_tail(draws)
-    if test.smallest_chance.is_at_most(smallest) { test.smallest_chance = smallest }
+    spec smallest_at = if odds.least_tail(draws) == test.smallest_chance.ratio() {
+      knots
+    } else {
+      smallest_at
+    }
+
     counted = draws
   }
 
+  prove every knots: Bias {
+    if correction.tries(knots) { ([correction.estimate] + order).has(knots) }
+  } by {
+    prove order.has(knots) == correction.is_between_limits(knots)
+  }
+
   test
+}
+
+// Returns the biases between the limits, starting with both ends. The largest chance is usually at
+// one of those, and once it's known a rough count does for the rest.
+fn order_to_try(correction: Correction) -> List<Bias> {
+  claim every knots: Bias { result.has(knots) == correction.is_between_limits(knots) }
+
+  allowed = correction.limits.allowed()
+  allowed.last_items(1) + allowed
+}
+
+// Raises each of the test's chances to that of these draws, if theirs is larger.
+fn harder(test: Test, draws: [Gains]) -> Test {
+  spec chance = result.chance.value.ratio()
+  spec smallest = result.smallest_chance.ratio()
+  claim result.fault == test.fault
+  claim odds.exact_tail(draws).is_at_most(chance) and odds.least_tail(draws).is_at_most(smallest)
+  claim result.chance == test.chance
+    or if result.chance.is_exact { chance == odds.exact_tail(draws) }
+  claim smallest == test.smallest_chance.ratio() or smallest == odds.least_tail(draws)
+
+  // Neither chance is lowered.
+  claim every other: Ratio {
+    if other.is_at_most(test.chance.value.ratio()) { other.is_at_most(chance) }
+  }
+
+  claim every other: Ratio {
+    if other.is_at_most(test.smallest_chance.ratio()) { other.is_at_most(smallest) }
+  }
+
+  var raised = copy test
+  if not odds.is_well_below(draws, test.chance.value) {
+    raised.chance = larger(test.chance, odds.tail_chance(draws))
+  }
+
+  least = odds.smallest_tail(draws)
+  if test.smallest_chance.is_at_most(least) { raised.smallest_chance = least }
+
+  proof ratio.order_is_transitive(test.chance.value.ratio(), raised.chance.value.ratio())
+  proof ratio.order_is_transitive(test.smallest_chance.ratio(), raised.smallest_chance.ratio())
+  raised
 }
 
 // Of an exact chance and an equal bound, the exact one is certain to be the larger.

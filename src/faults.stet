@@ -52,6 +52,24 @@ pub spec fn exact_chance(fault: Fault, cases: [Case]) -> Ratio {
   Ratio { top: tails.reaching(totals, seen_total(fault, cases)), bottom: max(totals.size, 1) }
 }
 
+// What that share would be if every case had its highest score.
+pub spec fn least_chance(fault: Fault, cases: [Case]) -> Ratio {
+  Ratio {
+    top: tails.best_ways(cases.map(case => wind_scores(fault, case))),
+    bottom: max(possible_totals(fault, cases).size, 1),
+  }
+}
+
+// Both are shares of all the ways, and no choice of observed winds has a chance below the least.
+pub proof fn chances_count_every_way(fault: Fault, cases: [Case]) {
+  spec totals = possible_totals(fault, cases)
+  spec least = least_chance(fault, cases)
+  claim exact_chance(fault, cases).bottom == totals.size and least.bottom == totals.size
+  claim tails.is_smallest_tail(least.top, totals)
+
+  tails.best_ways_are_smallest_tail(cases.map(case => wind_scores(fault, case)), ratio.whole(0))
+}
+
 // The odds depend on each case's values, and not on which of them was observed.
 pub proof fn reshuffling_keeps_the_odds(
   fault: Fault,
@@ -112,6 +130,7 @@ pub fn run_test(fault: Fault, cases: [Case]) -> Test {
   claim result.smallest_chance.bottom() == totals.size
   claim result.smallest_chance.top() <= tails.reaching(totals, seen_total(fault, cases))
   claim tails.is_smallest_tail(result.smallest_chance.top(), totals)
+  claim result.smallest_chance.ratio() == least_chance(fault, cases)
 
   // What really happened is never called impossible.
   claim result.chance.value.top() >= 1
@@ -223,12 +242,14 @@ fn possible_scores(fault: Fault, case: Case) -> List<Fraction> {
 // Returns a draw for each case. The scores are as high as those seen if the gains reach zero.
 pub fn draws_for(fault: Fault, cases: [Case]) -> List<Gains> {
   claim odds.exact_tail(result) == exact_chance(fault, cases)
+  claim odds.least_tail(result) == least_chance(fault, cases)
 
   draws = cases.map(case => gains(fault, case))
   spec rows = cases.map(case => wind_scores(fault, case))
   spec seen = cases.map(case => wind_score(fault, case, case.observed))
   proof gains_count_scores(draws, rows, seen, ratio.whole(0), seen_total(fault, cases))
   proof ways_are_totals(draws, rows)
+  proof shift_keeps_best_ways(draws, rows, seen)
   draws
 }
 

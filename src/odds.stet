@@ -51,6 +51,13 @@ pub spec fn exact_tail(draws: [Gains]) -> Ratio {
   Ratio { top: tail_ways(draws, 0, 1), bottom: all_ways(draws) }
 }
 
+pub spec fn least_tail(draws: [Gains]) -> Ratio {
+  Ratio {
+    top: tails.best_ways(draws.map(gains => fraction.ratios(gains))),
+    bottom: all_ways(draws),
+  }
+}
+
 // A chance is never understated, and one that says it's exact is.
 pub spec fn is_tail_of(chance: Chance, draws: [Gains]) -> Bool {
   chance.value.bottom() == all_ways(draws)

@@ -6,6 +6,12 @@ pub proof fn equals_is_transitive(a: Ratio, b: Ratio, c: Ratio) {
   claim a.equals(c)
 }
 
+pub proof fn order_is_transitive(b: Ratio, c: Ratio) {
+  claim every a: Ratio {
+    if a.is_at_most(b) and b.is_at_most(c) { a.is_at_most(c) }
+  }
+}
+
 pub proof fn plus_keeps_equal(a: Ratio, b: Ratio, c: Ratio, d: Ratio) {
   require a.equals(b), c.equals(d)
   claim a.plus(c).equals(b.plus(d))
