@@ -164,7 +164,6 @@ fn hardest_test(fault: Fault, cases: [Case], correction: Correction) -> Test {
 
   order = order_to_try(correction)
   for at, knots in order {
-    invariant test.fault == fault
     invariant every done in [correction.estimate] + order[..at] {
       faults.exact_chance(fault, bias.without(cases, done)).is_at_most(test.chance.value.ratio())
         and faults.least_chance(fault, bias.without(cases, done))
@@ -174,6 +173,8 @@ fn hardest_test(fault: Fault, cases: [Case], correction: Correction) -> Test {
     invariant counted.is_empty()
       or odds.exact_tail(counted).is_at_most(test.chance.value.ratio())
         and odds.least_tail(counted).is_at_most(test.smallest_chance.ratio())
+
+    // Each of the test's chances is that of a bias that's tried.
     invariant correction.tries(chance_at) and correction.tries(smallest_at)
     invariant if test.chance.is_exact {
       faults.exact_chance(fault, bias.without(cases, chance_at)) == test.chance.value.ratio()
