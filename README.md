@@ -6,6 +6,7 @@ If a set of forecasts is sound, the real wind is equally likely to land in any p
     out/windrank examples/winds.csv
     out/windrank --alpha 0.01 < examples/winds.csv
     out/windrank --forecasts m,control export.csv
+    out/windrank --bias examples/winds.csv
 
 `--alpha` is the chance that you accept of any false alarm in the whole report, 0.05 by default. The exit code is 0 for a report, with or without faults, 1 for a mistake in the data, 2 for a wrong option or an unreadable file, 3 if the report or the help couldn't be written, and 141 if its pipe was closed, as by `head`.
 
@@ -49,14 +50,30 @@ This is one of the example's three airports:
 - **Chance** is how often sound forecasts would score that much or more. It counts all the ways of choosing which of each case's values was the observed one, so ties stay as they were.
 - **Found** is `YES` if the chance is at or below alpha divided by the number of tests, which is four for each airport (Bonferroni's adjustment). It's `can't tell` if no choice could have passed, as with few cases or many calms. With only one forecast in each case, "too narrow" and "too wide" can never tell.
 
-"Biased low" means that the forecasts were weaker than the wind. A strong bias also puts the wind at an extreme, so correct a bias before you trust "too narrow" beside it.
+"Biased low" means that the forecasts were weaker than the wind. A strong bias also puts the wind at an extreme, so "too narrow" beside a bias may be due to the bias alone. A note at the end then advises `--bias`.
 
 With some sixteen forecasts or more, even two dozen cases of many different sizes or ties can make too many totals to count. Such a chance is shown as `at most`. That's a true upper bound, so a fault that's found still stands. In trials it was usually within 2% of the exact chance, and up to 8% above it with 100 forecasts and many ties.
 
 For each airport, four dozen cases took up to 4 seconds with 50 forecasts and 11 with 100, in about 60 MB. A year of 8 forecasts takes about half a second. A year of many forecasts is slow if even a few are missing: with up to three missing, 20 forecasts took 18 seconds, and 50 took two minutes and 300 MB.
 
+## The bias in knots
+A bias can pass for "too narrow", and can hide "too wide". `--bias` gives each airport's bias, and judges its spread without it. The first histogram and the two rows for leaning are as before. Then come this line, the histogram with the estimate taken out, and the two rows for spread:
+
+      Bias: -2 kt (above -3, below -1). With it taken out:
+
+- **A bias** is whole knots from -250 to +250, and is positive when the forecasts are too strong. Taking out +3 lowers each forecast by 3, and taking out -3 lowers each observed wind by 3. A wind stops at calm. The result is tested as above, at the same threshold. **A bias of part of a knot, or one that grows with the wind, isn't wholly taken out,** and what's left can still pass for a fault of spread.
+- **The estimate** is the bias that brings Seen for "leans high" nearest to 50%, and of equals the nearest to zero.
+- **The limits.** Going up from -250, the lower limit is the last bias in the unbroken run that leaves "biased high" at `YES`. Going down from +250, the upper limit is the same for "biased low". With few cases or many calms, there may be no limit. If no whole knot fits, the estimate may not lie between them.
+- **The spread** is tried at the estimate and at each bias strictly between the limits, going to the end where there's no limit. Seen and Expected are the estimate's, and Chance is the largest of those tried. Found is the first of these that applies:
+  - `YES`, if every one tried says so.
+  - `if unbiased`, if it's the airport's only `YES` without `--bias`. The forecasts have a fault, but it might be a bias that's too small to show by itself.
+  - `can't tell`, if any one tried says so.
+  - `no`.
+
+With `--bias`, four dozen cases of 20 forecasts, a few of them missing, usually take about a second or less. The slowest of 400 drawn samples took 8 seconds, with very widely spread winds and up to five forecasts missing from each case. With up to three missing, four dozen cases took 3 seconds with 50 forecasts and 13 with 100, and a year of 20 forecasts took 33. These times are for each airport.
+
 ## What's proved
-These start from each airport's cases, once they've been read, and end at the exact fractions that the report prints. They hold for every input on which the calculation finishes.
+These start from each airport's cases, once they've been read, and end at the exact fractions that the report prints. They hold for every input on which the calculation finishes. With `--bias`, the rows for leaning are proved to be unchanged, and the last item takes the place of those from Chance to Found in the rows for spread.
 - **Winds.** No verdict rests on a wind above 250 knots. That such a file is refused, and one with lower winds is read, is only tested.
 - **Weight.** Each case adds exactly one to the histogram, so its weights add up to the number of cases. It has the fullest case's ranks, and each rank's weight is the sum of the cases' shares of it. A case of that size gives equal shares to the ranks that its wind ties for, and none to the rest.
 - **Scores.** A case has one more rank than it has forecasts, and a tied wind scores the mean of what its ranks would score alone.
@@ -69,11 +86,21 @@ These start from each airport's cases, once they've been read, and end at the ex
 - **Found.** Every airport gets all four tests, at a threshold of alpha over four tests an airport. A fault is declared only if its exact chance passes that, and always if its chance passes and isn't a bound. A test says `can't tell` only if no choice of observed winds would have passed, and `no` only if some choice would have.
 - **False alarms.** In any one test, the share of those choices whose exact chance passes is at most the threshold. The odds are the same whichever of a case's values was the observed one.
 - **Rounding.** A chance is rounded to the nearest three digits, and a bound is rounded up.
+- **With `--bias`.**
+  - A bias is taken out as described above.
+  - Each bias at or beyond a limit leaves a lean whose exact chance passes the threshold.
+  - A fault of spread gets `YES` only if its exact chance passes at the estimate and at every bias between the limits. It gets `no` only if some choice of observed winds would have passed at each of those, and `can't tell` only if at one of them none would.
+  - Its Chance is no smaller than the exact chance at any of those biases, and is one of those chances unless it's marked as a bound.
+  - Whichever bias is the true one, the limits miss it, or the spread gets `YES`, only if one of the four tests passes with that bias taken out.
 
 ## What's only tested
 - Reading the file and the options: that just the named columns are ranked, or else the `f` columns, that every row is a case or is listed, that each wind is read as written, that a missing one isn't a calm, that a repeated case is refused, and that a name is the same however it's typed.
 - Seen, Expected, and writing the report, which includes its headlines, putting each number in its place and rounding all but the chances. test/reference.py compares these with a plain calculation in Python.
 - That the whole report, with all its tests together, accuses sound forecasts no more often than alpha. This tries every reshuffling of small samples.
+- With `--bias`: the estimate, that the limits are as close as the rule makes them, when the spread says `if unbiased`, that it gets `YES` whenever that's due, how close its bound is, and that up to nine forecasts need none. test/reference.py compares whole reports with a plain calculation.
+- That the same airports have a fault in their headline with `--bias` as without it, on drawn samples.
+- That a report with `--bias` misses a true bias or accuses a sound spread, all told, no more often than alpha. This tries every reshuffling of small samples.
+- That four dozen cases of 20 forecasts take under ten seconds with `--bias`, on three samples.
 - That four dozen larger cases with gaps are still counted exactly, on samples of 16 and 30 forecasts, and that a bound is within 3% of the exact chance, on one sample.
 - That an exact count is given up before it fills the memory.
 - That a run finishes, without a panic. The scripts get reports on up to 365 cases, and up to 60 forecasts.
