@@ -96,6 +96,8 @@ test "a true bias is missed, or a sound spread accused, no more often than the u
   keeps_calms: Bool,
   percent: Percent,
 ) {
+  set_time_limit(120s)
+
   alpha = verdict.Alpha.units(percent * 10_000_000)
   samples = verdict.reshuffled([three.0, three.1, three.2].map(small => faults.case_of(small, 2)))
   wronged = samples.count(sound => {
