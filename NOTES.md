@@ -1,14 +1,14 @@
 # Notes
 
 ## Open questions about the spec
-None.
+1. **With `--windy`, is it right that a case is judged when only a forecast was windy?** The ticket says that a windy observation is judged, and none of its cases has a light one beside a windy forecast. Such a case is judged, since setting it aside would break rule 5. Days that are picked by their observed wind lean high even if the forecasts are sound: in 400 simulated seasons of sound forecasts, that gave a false alarm in 363 at an alpha of 0.05, and picking by any wind gave 16.
 
 ## Rules that must always hold
 1. Each case weighs exactly one, shared equally among the ranks that the wind ties for.
 2. A case with missing forecasts is judged against its own number of ranks. A missing forecast is never a calm.
 3. A chance that's given as exact is the true count of ways, with each case's ties as they are.
 4. No fault is declared unless its exact chance passes the threshold, adjusted for every test in the report.
-5. Sound forecasts are accused no more often than the user allowed, however many airports there are.
+5. Sound forecasts are accused no more often than the user allowed, however many airports there are, with or without `--windy`.
 6. No row is dropped or misread silently.
 7. What's printed after "at most" is never below the exact chance, and up to nine forecasts never need it.
 8. "No" is never said of a test that no choice of observed winds could have passed, nor "can't tell" of one that some choice could. With `--bias`, this applies to each bias separately.
@@ -18,6 +18,8 @@ None.
 12. With `--bias`, a fault of spread gets YES only if its exact chance passes the threshold at every bias between the printed limits.
 13. Where forecasts are sound once some whole-knot bias is taken out, a report with `--bias` gives limits that miss it, or a YES for spread, no more often than alpha.
 14. The same airports have a fault in their headline with `--bias` as without it.
+15. With `--windy`, no case whose observed wind is at or above the limit is set aside.
+16. Every row is judged, counted as set aside, or listed as left out, and only one of those.
 
 ## Other rules
 - Airports are reported in alphabetical order, in capitals, and `egll` is the same as `EGLL`. Column names and missing marks ignore case too, and spaces around a cell are dropped.
@@ -33,4 +35,6 @@ None.
 - A name that's empty or reserved is refused before the file is read. One that takes no column is only blamed if the header is otherwise sound.
 - With `--bias`, if an exact chance and a bound are equal and the largest of those tried, the chance is shown as exact, since no other bias can have a larger one.
 - With `--bias`, zero has no sign, as an estimate or a limit. An absent limit is omitted, and if both are, the line says "no limits found".
-- Without `--bias`, if any airport has YES for both a bias and "too narrow", the report's last note advises `--bias`.
+- Without `--bias`, if any airport has YES for both a bias and "too narrow", the report's last note says that the bias alone may be the cause. It advises `--bias` unless `--windy` was given.
+- With `--windy`, a case is windy if its observed wind or any of its forecasts is at or above the limit. Reference columns play no part.
+- With `--windy`, if every row is left out, the message says both that and that no case is windy.
