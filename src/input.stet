@@ -2,12 +2,15 @@
 import csv
 import unicode
 import ./ranks { Case, Knots, max_knots }
+import ./windy { Selection }
 
-// Every row of the file is either one of an airport's cases, or is in `left_out`.
+// Every row of the file is one of an airport's cases, is in `left_out`, or is counted in
+// `selection` as set aside.
 pub data Sample {
   forecast_columns: List<Text>,
   airports: List<Airport>,  // These are in alphabetical order.
   left_out: List<LeftOut>,
+  selection: Selection? = none,  // How the cases were narrowed to the windy ones, if they were.
 }
 
 pub data Airport { name: Text, cases: List<Case> } where cases.size >= 1

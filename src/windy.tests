@@ -1,0 +1,61 @@
+import ./faults { SmallCase }
+import ./verdict { Alpha }
+
+type LowLimit = Int where 1 <= it <= 3  // Small cases have winds on both sides of these.
+type Percent = Int where 1 <= it <= 99
+
+test "a case is windy if any of its winds reaches the limit" {
+  expect is_windy(Case { observed: 20, forecasts: [5, 6] }, 20)
+  expect is_windy(Case { observed: 5, forecasts: [6, 20, 7] }, 20)
+  expect not is_windy(Case { observed: 19, forecasts: [19, 19] }, 20)
+  expect not is_windy(Case { observed: 0, forecasts: [0] }, 1)
+  expect is_windy(Case { observed: 250, forecasts: [0] }, 250)
+}
+
+test "an airport is kept if it has a windy case, and counted if it has a light one" {
+  (gale, calm) = (Case { observed: 40, forecasts: [35] }, Case { observed: 0, forecasts: [2] })
+  sample = input.parse("airport,observed,f\nC,0,2\nB,0,2\nB,40,35\nA,40,35\nC,0,2\nA,,2\nB,40,")
+  expect sample.airports[1].cases == [calm, gale] and sample.left_out.size == 2
+  expect select(sample, 20) == Sample {
+    forecast_columns: ["f"],
+    airports: [Airport { name: "A", cases: [gale] }, Airport { name: "B", cases: [gale] }],
+    left_out: sample.left_out,
+    selection: Selection {
+      limit: 20,
+      set_aside: [SetAside { airport: "B", count: 1 }, SetAside { airport: "C", count: 2 }],
+    },
+  }
+}
+
+// Returns how many reshufflings of the cases have a fault in their windy ones, and how many there
+// are in all.
+fn false_alarms(cases: [Case], per_airport: Int, limit: Limit, alpha: Alpha) -> (Int, Int) {
+  samples = verdict.reshuffled(cases)
+  accused = samples.count(shuffled => {
+    airports = shuffled.chunks(per_airport).map(group => Airport { name: "X", cases: group })
+    kept = select(Sample { forecast_columns: ["f"], airports, left_out: [] }, limit).airports
+    kept.size >= 1
+      and verdict.judge(kept, alpha).airports.any(airport => not airport.declared().is_empty())
+  })
+
+  (accused, samples.size)
+}
+
+// Picking these by the observed wind would accuse the 93 of 256 that keep five cases or more.
+test "sound forecasts that straddle the limit aren't accused of leaning" {
+  cases = List.filled(8, Case { observed: 25, forecasts: [15] })
+  expect false_alarms(cases, 8, 20, 0.125) == (2, 256)
+}
+
+test "sound forecasts of windy cases are accused no more often than the user allowed" (
+  pair: (SmallCase, SmallCase),
+  others: List<SmallCase>,
+  limit: LowLimit,
+  percent: Percent,
+  is_split: Bool,
+) {
+  cases = ([pair.0, pair.1] + others.first_items(1)).map(small => faults.case_of(small, 3))
+  alpha = Alpha.units(percent * 10_000_000)
+  (accused, all) = false_alarms(cases, if is_split { 2 } else { 3 }, limit, alpha)
+  expect accused * 100 <= percent * all
+}
