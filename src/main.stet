@@ -1,4 +1,4 @@
-// windrank [--alpha CHANCE] [--bias] [--forecasts NAMES] [FILE]
+// windrank [--alpha CHANCE] [--bias | --windy KNOTS] [--forecasts NAMES] [FILE]
 //
 // Reads the cases, and reports on each airport. Only this module reaches outside the program.
 import cli
@@ -8,6 +8,7 @@ import ./correction
 import ./input
 import ./report
 import ./verdict
+import ./windy
 
 // No report rests on a wind above 250 knots. This follows from Knots, and keeps that type narrow.
 claim before verdict.judge(airports, _) {
@@ -25,10 +26,14 @@ data Options {
   alpha: verdict.Alpha?,  // the accepted chance of any false alarm (0.05 by default)
   bias: Bool,             // give the bias in knots (+ is too strong), and judge spread without it
   forecasts: Text?,       // other names in place of f, such as m,control
-}
+  windy: windy.Limit?,    // judge just cases with KNOTS or more, observed or forecast (1 to 250)
+} where not bias or windy is none, "--windy and --bias can't be used together"
 
 Options is cli.Cli {
-  file as "FILE", alpha as "--alpha CHANCE", forecasts as "--forecasts NAMES"
+  file as "FILE",
+  alpha as "--alpha CHANCE",
+  forecasts as "--forecasts NAMES",
+  windy as "--windy KNOTS"
 }
 
 // As the field's default, this would be shown in the help with all nine decimal places.
@@ -37,7 +42,7 @@ const default_alpha: verdict.Alpha = 0.05
 // The ways that a run can fail. Each one holds the message for the user.
 type Failure = bad_input(Text) | wrong_option(Text) | read_failed(Text) | write_failed(Text)
 
-fn read_sample(file: cli.FileOrDash?, forecasts: Str?) -> input.Sample {
+fn read_sample(file: cli.FileOrDash?, forecasts: Str?, limit: windy.Limit?) -> input.Sample {
   names: List<Text> = if forecasts is some(list) { input.parse_forecast_names(list) } else { [] }
   bytes = io.reader_or_stdin(file?.path()).read_all() catch e { fail Failure.read_failed("{e}") }
   sample = input.parse(bytes, names) catch input.Invalid(e) {
@@ -45,14 +50,21 @@ fn read_sample(file: cli.FileOrDash?, forecasts: Str?) -> input.Sample {
   }
 
   if sample.airports.is_empty() {
-    fail Failure.bad_input("no row has both an observed wind and a forecast")
+    reason = "no row has both an observed wind and a forecast"
+    fail Failure.bad_input(if limit is none { reason } else { "no case is windy, since {reason}" })
   }
 
-  sample
+  knots = limit else return sample
+  selected = windy.select(sample, knots)
+  if selected.airports.is_empty() {
+    fail Failure.bad_input("no case is windy: none has a wind of {knots} kt or more")
+  }
+
+  selected
 }
 
 fn run(options: Options) {
-  sample = read_sample(options.file, options.forecasts) catch input.WrongName(e) {
+  sample = read_sample(options.file, options.forecasts, options.windy) catch input.WrongName(e) {
     fail Failure.wrong_option("--forecasts: {e.reason}")
   }
 

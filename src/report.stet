@@ -8,6 +8,7 @@ import ./input { Sample }
 import ./odds { Chance }
 import ./ranks { Case }
 import ./verdict { AirportVerdict, Finding, Verdict }
+import ./windy { Selection }
 
 const longest_bar = 40
 
@@ -24,10 +25,8 @@ const bound_note = """
 
   """
 
-const bias_note = """
-  "too narrow" beside a bias may be due to the bias alone. Use --bias to tell them apart.
-
-  """
+const bias_caution = "\"too narrow\" beside a bias may be due to the bias alone."
+const bias_note = "{bias_caution} Use --bias to tell them apart.\n"
 
 pub fn render(sample: Sample, judged: Verdict) -> Text {
   var sections: List<Text> = [introduction(sample, judged)]
@@ -38,7 +37,10 @@ pub fn render(sample: Sample, judged: Verdict) -> Text {
   findings = judged.airports.flat_map(airport => copy airport.findings)
   if findings.any(finding => finding.outcome is :untestable) { sections.push(untestable_note) }
   if findings.any(finding => not finding.test.chance.is_exact) { sections.push(bound_note) }
-  if judged.airports.any(may_be_bias_alone) { sections.push(bias_note) }
+  if judged.airports.any(may_be_bias_alone) {
+    // --bias can't be used with --windy.
+    sections.push(if sample.selection is none { bias_note } else { "{bias_caution}\n" })
+  }
 
   sections.join("\n")
 }
@@ -56,9 +58,20 @@ fn introduction(sample: Sample, judged: Verdict) -> Text {
   threshold = judged.threshold.to_significant().text()
   var text = "Forecasts: {printf.replace_control_chars(sample.forecast_columns.join(", "))}\n"
   text.add("Threshold: {alpha} / {judged.test_count} tests = {threshold}\n")
+  if sample.selection is some(selection) { text.add(selection_lines(selection)) }
   for row in sample.left_out {
     airport = printf.replace_control_chars(row.airport)
     text.add("Left out: line {row.line}, {airport}, has {row.gap.description}\n")
+  }
+
+  text
+}
+
+fn selection_lines(selection: Selection) -> Text {
+  var text = "Windy: {selection.limit} kt or more\n"
+  for light in selection.set_aside {
+    airport = printf.replace_control_chars(light.airport)
+    text.add("Set aside: {airport}, {light.count.with_noun("light case", "light cases")}\n")
   }
 
   text
