@@ -38,3 +38,5 @@
 - Without `--bias`, if any airport has YES for both a bias and "too narrow", the report's last note says that the bias alone may be the cause. It advises `--bias` unless `--windy` was given.
 - With `--windy`, a case is windy if its observed wind or any of its forecasts is at or above the limit. Reference columns play no part.
 - With `--windy`, if every row is left out, the message says both that and that no case is windy.
+- If `--windy` is given twice, the last one is used.
+- A count of cases, whether judged or set aside, has commas between its thousands.

@@ -90,3 +90,14 @@ code=0
 timeout 50 "$PROGRAM" in > out 2>&1 || code=$?
 test "$code" = 1
 expect_line '^windrank: line 200002: .* as line 2$'
+
+# Light cases aren't ranked, so a few windy ones among very many are judged at once.
+{
+  echo "airport,case,observed,f1"
+  seq -f 'EGLL,%g,7,6' 200000
+  seq -f 'EGLL,gale %g,40,35' 7
+} > in
+timeout 50 "$PROGRAM" --windy 20 in > out
+expect_line '^Set aside: EGLL, 200,000 light cases$'
+expect_line '^EGLL: the forecasts look biased low$'
+expect_line '^  7 cases$'

@@ -169,7 +169,19 @@ def headline(found):
     return "no fault found" + (f", but {untestable} of 4 tests can't tell" if untestable else "")
 
 
-def check_report(sample, alpha="0.05", bounds=(), with_bias=False):
+def windy_part(sample, knots):
+    """Returns the airports' windy cases, and the lines that account for the others."""
+    kept, lines = {}, [f"Windy: {knots} kt or more"]
+    for name, cases in sorted(sample.items()):
+        for values in cases:
+            if max(values) >= knots:
+                kept.setdefault(name, []).append(values)
+        if light := sum(max(values) < knots for values in cases):
+            lines.append(f"Set aside: {name}, {light} light case" + "s" * (light > 1))
+    return kept, lines
+
+
+def check_report(sample, alpha="0.05", bounds=(), with_bias=False, windy=None):
     """Mixes the airports' rows, with gaps in any column, and returns the words under Found."""
     width = max(len(values) for cases in sample.values() for values in cases) - 1
     rows = ["GONE,5" + "," * width]  # An airport with no case doesn't tighten the threshold.
@@ -181,20 +193,31 @@ def check_report(sample, alpha="0.05", bounds=(), with_bias=False):
     columns = [f"f{n}" for n in range(width)]
     text = "\n".join([",".join(["airport", "observed", *columns]), *rows])
     command = [os.environ["PROGRAM"], "--alpha", alpha] + ["--bias"] * with_bias
-    report = subprocess.run(command, input=text, capture_output=True, text=True, check=True).stdout
+    selection = []
+    if windy:
+        command += ["--windy", str(windy)]
+        sample, selection = windy_part(sample, windy)
+
+    run = subprocess.run(command, input=text, capture_output=True, text=True)
+    report = run.stdout
+    if not sample:
+        assert (run.returncode, report) == (1, "") and "no case is windy" in run.stderr, run
+        return {"no report"}
+
+    assert run.returncode == 0, run
     blocks = iter(block.splitlines() for block in report.split("\n\n"))
 
     def next_table():
         return [re.split(r"  +", line.strip()) for line in next(blocks)]
 
     threshold = Fraction(alpha) / (4 * len(sample))
-    forecasts_line, threshold_line, *left_out = next(blocks)
+    forecasts_line, threshold_line, *unjudged = next(blocks)
     assert forecasts_line == "Forecasts: " + ", ".join(columns), forecasts_line
     division, quotient = threshold_line.split(" = ")
     assert division == f"Threshold: {alpha} / {4 * len(sample)} tests", threshold_line
     assert Fraction(quotient) == three_digits(threshold), threshold_line
     gone = 2 + [row.split(",")[0] for row in rows].index("GONE")
-    assert left_out == [f"Left out: line {gone}, GONE, has no forecasts"], left_out
+    assert unjudged == [*selection, f"Left out: line {gone}, GONE, has no forecasts"], unjudged
 
     def check_tables(faults, tried, declared=()):
         assert next_table() == [["Rank", "Weight"], *histogram_rows(tried[0])]
@@ -229,6 +252,7 @@ def check_report(sample, alpha="0.05", bounds=(), with_bias=False):
     notes = [block[0].split('"')[1] for block in blocks]
     due = {"can't tell": "can't tell" in words, "at most": bounds, "too narrow": advises_bias}
     assert notes == [note for note in due if due[note]], notes
+    assert ("--bias" in report) == (advises_bias and not windy), report
     return words
 
 
@@ -280,3 +304,14 @@ assert words == {"YES", "if unbiased", "no", "can't tell"}, words
 # Ties of these sizes leave the spread with a bound too.
 cases = [[rng.choice([3, 5, 7])] + [4] * size + [6] * size for size in SIZES]
 check_report({"TIED": cases}, bounds=FAULTS, with_bias=True)
+
+# With --windy, from a limit that keeps nearly every case to one that keeps none.
+words = set()
+for _ in range(60):
+    forecasts = rng.choice([1, 2, 3, 9])
+    sample = {
+        name: [make_case(*AIRPORTS[name], forecasts) for _ in range(rng.randint(1, 36))]
+        for name in rng.sample(sorted(AIRPORTS), rng.randint(1, 4))
+    }
+    words |= check_report(sample, rng.choice(["0.01", "0.05", "0.5"]), windy=rng.randint(1, 25))
+assert words == {"YES", "no", "can't tell", "no report"}, words
