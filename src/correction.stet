@@ -176,6 +176,8 @@ fn hardest_test(fault: Fault, cases: [Case], correction: Correction) -> Test {
 
     // Each of the test's chances is that of a bias that's tried.
     invariant correction.tries(chance_at) and correction.tries(smallest_at)
+
+    // Unless the chance so far is a bound, it's the exact one at `chance_at`.
     invariant if test.chance.is_exact {
       faults.exact_chance(fault, bias.without(cases, chance_at)) == test.chance.value.ratio()
     }
