@@ -7,6 +7,7 @@ If a set of forecasts is sound, the real wind is equally likely to land in any p
     out/windrank --alpha 0.01 < examples/winds.csv
     out/windrank --forecasts m,control export.csv
     out/windrank --bias examples/winds.csv
+    out/windrank --windy 15 examples/winds.csv
 
 `--alpha` is the chance that you accept of any false alarm in the whole report, 0.05 by default. The exit code is 0 for a report, with or without faults, 1 for a mistake in the data, 2 for a wrong option or an unreadable file, 3 if the report or the help couldn't be written, and 141 if its pipe was closed, as by `head`.
 
@@ -50,7 +51,7 @@ This is one of the example's three airports:
 - **Chance** is how often sound forecasts would score that much or more. It counts all the ways of choosing which of each case's values was the observed one, so ties stay as they were.
 - **Found** is `YES` if the chance is at or below alpha divided by the number of tests, which is four for each airport (Bonferroni's adjustment). It's `can't tell` if no choice could have passed, as with few cases or many calms. With only one forecast in each case, "too narrow" and "too wide" can never tell.
 
-"Biased low" means that the forecasts were weaker than the wind. A strong bias also puts the wind at an extreme, so "too narrow" beside a bias may be due to the bias alone. A note at the end then advises `--bias`.
+"Biased low" means that the forecasts were weaker than the wind. A strong bias also puts the wind at an extreme, so "too narrow" beside a bias may be due to the bias alone. A note at the end then says so, and advises `--bias` unless you gave `--windy`.
 
 With some sixteen forecasts or more, even two dozen cases of many different sizes or ties can make too many totals to count. Such a chance is shown as `at most`. That's a true upper bound, so a fault that's found still stands. In trials it was usually within 2% of the exact chance, and up to 8% above it with 100 forecasts and many ties.
 
@@ -72,8 +73,21 @@ A bias can pass for "too narrow", and can hide "too wide". `--bias` gives each a
 
 With `--bias`, four dozen cases of 20 forecasts, a few of them missing, usually take about a second or less. The slowest of 400 drawn samples took 8 seconds, with very widely spread winds and up to five forecasts missing from each case. With up to three missing, four dozen cases took 3 seconds with 50 forecasts and 13 with 100, and a year of 20 forecasts took 33. These times are for each airport.
 
+## Just the windy days
+A season's light days can drown a fault in the strong winds. `--windy KNOTS` judges the windy cases and sets the light ones aside. KNOTS is a whole number from 1 to 250, and the option can't be used with `--bias`. The report gives the limit, and each airport that had cases set aside:
+
+    Windy: 15 kt or more
+    Set aside: EGLL, 30 light cases
+    Set aside: EGPH, 19 light cases
+
+- **A case is windy if its observed wind or any of its forecasts is KNOTS or more.** So a gale that was forecast and didn't come is judged, as is one that came unforecast.
+- **Don't pick rows by their observed wind yourself.** That keeps the days when the wind beat its forecasts and drops those when it fell short, so sound forecasts look biased low.
+- Each airport's section covers its windy cases. An airport with none gets no section and no tests, and doesn't tighten the threshold. If no case is windy, the run fails as for a mistake in the data.
+- The whole file is still checked for mistakes. A row that's left out is still listed, and isn't counted as set aside.
+- `--alpha` covers one report. Trying several limits and keeping the worst report makes a false alarm likelier, so choose the limit first.
+
 ## What's proved
-These start from each airport's cases, once they've been read, and end at the exact fractions that the report prints. They hold for every input on which the calculation finishes. With `--bias`, the rows for leaning are proved to be unchanged, and the last item takes the place of those from Chance to Found in the rows for spread.
+These start from each airport's cases, once they've been read, and end at the exact fractions that the report prints. They hold for every input on which the calculation finishes. With `--windy`, the items from Weight to Rounding are about the windy cases. With `--bias`, the rows for leaning are proved to be unchanged, and the last item takes the place of those from Chance to Found in the rows for spread.
 - **Winds.** No verdict rests on a wind above 250 knots. That such a file is refused, and one with lower winds is read, is only tested.
 - **Weight.** Each case adds exactly one to the histogram, so its weights add up to the number of cases. It has the fullest case's ranks, and each rank's weight is the sum of the cases' shares of it. A case of that size gives equal shares to the ranks that its wind ties for, and none to the rest.
 - **Scores.** A case has one more rank than it has forecasts, and a tied wind scores the mean of what its ranks would score alone.
@@ -86,6 +100,10 @@ These start from each airport's cases, once they've been read, and end at the ex
 - **Found.** Every airport gets all four tests, at a threshold of alpha over four tests an airport. A fault is declared only if its exact chance passes that, and always if its chance passes and isn't a bound. A test says `can't tell` only if no choice of observed winds would have passed, and `no` only if some choice would have.
 - **False alarms.** In any one test, the share of those choices whose exact chance passes is at most the threshold. The odds are the same whichever of a case's values was the observed one.
 - **Rounding.** A chance is rounded to the nearest three digits, and a bound is rounded up.
+- **With `--windy`.**
+  - Each airport keeps just its cases that have a wind at or above the limit, observed or forecast. So no case whose observed wind is windy is set aside.
+  - An airport's cases that are kept and its count of those set aside add up to the cases that were read. The list of rows that were left out doesn't change.
+  - Whether a case is kept doesn't depend on which of its values was the observed one, so picking the windy cases favors no rank.
 - **With `--bias`.**
   - A bias is taken out as described above.
   - Each bias at or beyond a limit leaves a lean whose exact chance passes the threshold.
@@ -96,7 +114,8 @@ These start from each airport's cases, once they've been read, and end at the ex
 ## What's only tested
 - Reading the file and the options: that just the named columns are ranked, or else the `f` columns, that every row is a case or is listed, that each wind is read as written, that a missing one isn't a calm, that a repeated case is refused, and that a name is the same however it's typed.
 - Seen, Expected, and writing the report, which includes its headlines, putting each number in its place and rounding all but the chances. test/reference.py compares these with a plain calculation in Python.
-- That the whole report, with all its tests together, accuses sound forecasts no more often than alpha. This tries every reshuffling of small samples.
+- That the whole report, with all its tests together, accuses sound forecasts no more often than alpha, with or without `--windy`. This tries every reshuffling of small samples.
+- With `--windy`: that the report is made from the cases that were kept at the limit that you gave, its lines for the limit and for what was set aside, and that the run fails if no case is windy. test/reference.py compares whole reports with a plain calculation.
 - With `--bias`: the estimate, that the limits are as close as the rule makes them, when the spread says `if unbiased`, that it gets `YES` whenever that's due, how close its bound is, and that up to nine forecasts need none. test/reference.py compares whole reports with a plain calculation.
 - That the same airports have a fault in their headline with `--bias` as without it, on drawn samples.
 - That a report with `--bias` misses a true bias or accuses a sound spread, all told, no more often than alpha. This tries every reshuffling of small samples.
