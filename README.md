@@ -87,9 +87,9 @@ A season's light days can drown a fault in the strong winds. `--windy KNOTS` jud
 - `--alpha` covers one report. Trying several limits and keeping the worst report makes a false alarm likelier, so choose the limit first.
 
 ## What's proved
-These start from each airport's cases, once they've been read, and end at the exact fractions that the report prints. They hold for every input on which the calculation finishes. With `--windy`, the items from Weight to Rounding are about the windy cases. With `--bias`, the rows for leaning are proved to be unchanged, and the last item takes the place of those from Chance to Found in the rows for spread.
+The proofs cover the calculation, for every input on which it finishes. Reading the file and writing the report are only tested. With `--windy`, the weights, chances and verdicts below are those of the windy cases. With `--bias`, the rows for spread have rules of their own, in the last item.
 - **Winds.** No verdict rests on a wind above 250 knots. That such a file is refused, and one with lower winds is read, is only tested.
-- **Weight.** Each case adds exactly one to the histogram, so its weights add up to the number of cases. It has the fullest case's ranks, and each rank's weight is the sum of the cases' shares of it. A case of that size gives equal shares to the ranks that its wind ties for, and none to the rest.
+- **Weight.** Each case adds exactly one to the histogram, so the weights add up to the number of cases. The histogram has as many ranks as the fullest case, and each rank's weight is the sum of the cases' shares of it. A case with that many ranks gives equal shares to the ranks that its wind ties for, and none to the rest.
 - **Scores.** A case has one more rank than it has forecasts, and a tied wind scores the mean of what its ranks would score alone.
 - **Chance.** A chance that isn't marked as a bound is exactly the share of all the ways of choosing the observed winds that score as much as was seen. It's never zero.
 - **Bounds.** A bound is no smaller than the exact chance, and no larger than the chance would be if Seen were lower by 1/2520, or 0.04 of a percentage point.
@@ -98,18 +98,18 @@ These start from each airport's cases, once they've been read, and end at the ex
   - The two for leaning are exact if the airport's cases all have the same number of forecasts, up to 2,519.
   - The two for extremes are exact if no more than ten of a case's values are the same.
 - **Found.** Every airport gets all four tests, at a threshold of alpha over four tests an airport. A fault is declared only if its exact chance passes that, and always if its chance passes and isn't a bound. A test says `can't tell` only if no choice of observed winds would have passed, and `no` only if some choice would have.
-- **False alarms.** In any one test, the share of those choices whose exact chance passes is at most the threshold. The odds are the same whichever of a case's values was the observed one.
+- **False alarms.** Of all the ways of choosing the observed winds, the share that would pass any one test is at most the threshold. The odds are the same whichever of a case's values was the observed one. **This limits false alarms only if the cases are independent, which the program doesn't check.** Rows that share an observed wind, such as one day at several lead times, aren't.
 - **Rounding.** A chance is rounded to the nearest three digits, and a bound is rounded up.
 - **With `--windy`.**
   - Each airport keeps just its cases that have a wind at or above the limit, observed or forecast. So no case whose observed wind is windy is set aside.
   - An airport's cases that are kept and its count of those set aside add up to the cases that were read. The list of rows that were left out doesn't change.
   - Whether a case is kept doesn't depend on which of its values was the observed one, so picking the windy cases favors no rank.
 - **With `--bias`.**
-  - A bias is taken out as described above.
+  - The rows for leaning are unchanged, and a bias is taken out as described above.
   - Each bias at or beyond a limit leaves a lean whose exact chance passes the threshold.
   - A fault of spread gets `YES` only if its exact chance passes at the estimate and at every bias between the limits. It gets `no` only if some choice of observed winds would have passed at each of those, and `can't tell` only if at one of them none would.
   - Its Chance is no smaller than the exact chance at any of those biases, and is one of those chances unless it's marked as a bound.
-  - Whichever bias is the true one, the limits miss it, or the spread gets `YES`, only if one of the four tests passes with that bias taken out.
+  - Suppose that the forecasts are sound but for a bias of whole knots. Then the limits miss that bias, or the spread gets `YES`, only if one of the four tests gives a false alarm with it taken out. This doesn't cover a bias of part of a knot, or one that grows with the wind.
 
 ## What's only tested
 - Reading the file and the options: that just the named columns are ranked, or else the `f` columns, that every row is a case or is listed, that each wind is read as written, that a missing one isn't a calm, that a repeated case is refused, and that a name is the same however it's typed.
