@@ -1047,3 +1047,26 @@ test "--help explains --windy" with scenarios {
     expect help.lines().any(line => line.contains("--windy KNOTS") and line.contains("or more"))
   })
 }
+
+test "a quote that's still open at the end of its line stops the run there" with scenarios {
+  (options, file, line) = each(
+    (
+      "",
+      "airport,date,observed,f1,f2,f3\nEGLL,1 May,7,6,8,7\nEGPB,\",30,21,22\nEGPH,\",5,12,14,13\n",
+      3,
+    ),
+    ("", "airport,date,observed,f1\nEGPB,\",30,21\rEGPH,\",5,12\n", 2),
+    ("", "airport,date,observed,f1\nEGLL,\",5,3\nEGLL,2 May,5,3\nEGLL,\"3 May\",5,3\n", 2),
+    (
+      "--forecasts f",
+      "airport,note,observed,f1\nEGLL,\"gusty, \"\"wet\"\"\",7,3\nEGLL,\"gusty\ncold\",6,3\n",
+      3,
+    ),
+  )
+  with_tool(() => {
+    expect run_command(options, input: file) == CommandResult {
+      exit_code: 1,
+      stderr: "windrank: line {line}: a quote isn't closed on its line\n",
+    }
+  })
+}
