@@ -142,10 +142,13 @@ test "ditto marks don't give one airport's winds to another" {
     == "1: a quoted cell seems to run on into another row"
 }
 
+// A stray quote has no partner on its own line.
 table Label | typed: Str        | is_stray: Bool {
   plain     | "1 May"           | false
   quoted    | "\"May 1, 2026\"" | false
-  two_lines | "\"gusty,\nwet\"" | false
+  doubled   | "\"\"\"wet\"\"\"" | false
+  two_lines | "\"gusty,\nwet\"" | true
+  lone_cr   | "\"gusty\rwet\""  | true
   ditto     | "\""              | true
   opened    | "\"1 May"         | true
   closed    | "1 May\""         | true
@@ -167,6 +170,46 @@ test "whatever quotes the labels have, each row is read as written or the file i
   }
 
   expect sample.airports.flat_map(airport => copy airport.cases) == expected
+}
+
+table Ending | typed: Str {
+  lf         | "\n"
+  crlf       | "\r\n"
+  cr         | "\r"
+}
+
+// A line of a file, which may have several slips at once.
+data DrawnLine { label: Label, is_short: Bool, ending: Ending }
+
+fn DrawnLine.is_sound(self) -> Bool { not @label.is_stray and not @is_short and @ending is not :cr }
+
+test "each line is a row with its own winds, or the first that isn't is refused" (
+  drawn: List<DrawnLine>,
+) {
+  // Each line has its own airport and winds. The label comes before them, among them or last.
+  label_at = each(0..=4)
+  heading = each(Label.all)
+  var names: List<Text> = ["airport", "observed", "f1", "f2"]
+  names.insert(label_at, heading.typed)
+
+  lines = drawn.first_items(4)
+  var text = "{names.join(",")}\n", expected = List<Airport>()
+  for at, line in lines {
+    var cells: List<Text> = ["X{at}", "{at}", "1{at}", "2{at}"]
+    if line.is_short { cells.truncate(3) }
+    cells.insert(min(label_at, cells.size), line.label.typed)
+    text.add("{cells.join(",")}{line.ending.typed}")
+    case = Case { observed: at, forecasts: [10 + at, 20 + at] }
+    expected.push(Airport { name: "X{at}", cases: [case] })
+  }
+
+  if heading.is_stray {
+    expect refusal(text, ["f"]).starts_with("1: ")
+  } else if lines.find_where(line => not line.is_sound()) is some(at) {
+    expect refusal(text, ["f"]).starts_with("{at + 2}: ")
+  } else {
+    expect parse(text, ["f"]).airports == expected
+  }
 }
 
 test "an airport isn't split by an invisible character, or by how an accent was typed" {
