@@ -20,13 +20,13 @@
 14. The same airports have a fault in their headline with `--bias` as without it.
 15. With `--windy`, no case whose observed wind is at or above the limit is set aside.
 16. Every row is judged, counted as set aside, or listed as left out, and only one of those.
+17. In any report, each row of the file is one line, and no wind is taken from another line.
 
 ## Other rules
 - Airports are reported in alphabetical order, in capitals, and `egll` is the same as `EGLL`. Column names and missing marks ignore case too, and spaces around a cell are dropped.
 - In the name of an airport or a column, invisible characters are dropped, a run of spaces is one space, and it doesn't matter how an accent was typed. The accent itself counts.
 - Reference cells are compared as airports' names are, so `1` and `01` differ, and the missing marks are all alike. A repeated case is reported on its own line, and the message gives the earlier one's.
 - A mistake anywhere in the file stops the run, with its line and no report. If several rows have one, the first is reported. Mistakes include a negative or fractional wind, an airport that's blank, `M` or `NA`, a row of the wrong length, and a column with no name or a repeated one, even with `--forecasts`.
-- A quoted label may span lines. But if its row's cells also hold as many commas as a row has, that's a mistake in any reference column, since stray quotes such as ditto marks may have joined two rows.
 - An airport whose rows were all left out gets no tests, and doesn't tighten the threshold. If that's every airport, the run fails.
 - A test that can't tell still counts toward the threshold.
 - Chances are printed to three significant digits, and a bound is rounded up. Verdicts use the unrounded fractions.

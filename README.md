@@ -19,7 +19,8 @@ A CSV file with a row for each case, and winds in whole knots. The example's are
     EGLL,2026-11-06,8,6,6,9,5,,10
 
 - `airport` and `observed` are required. A forecast's column is named `f`, alone or followed by digits, and the report's first line lists them in the file's order. `case`, `date` and `time` are reference columns, which are never ranked. Any other column is a mistake.
-- `--forecasts` gives other names in place of `f`, separated by commas. So `m,control` takes `m1`, `m02` and `control`, but not `mean`. The remaining columns are then reference columns too, and may hold anything. A name that's empty, takes no column, or is `airport`, `observed`, `case`, `date` or `time`, is a wrong option.
+- `--forecasts` gives other names in place of `f`, separated by commas. So `m,control` takes `m1`, `m02` and `control`, but not `mean`. The remaining columns are then reference columns too, and may hold any text on one line. A name that's empty, takes no column, or is `airport`, `observed`, `case`, `date` or `time`, is a wrong option.
+- **A row is one line,** so a cell can't hold a line break, even in a note or the header. A quote that opens a cell and isn't closed before the next LF or CR, such as a ditto mark, is a mistake on that line. A quoted cell may hold commas and doubled quotes.
 - A blank cell, `M` or `NA` is missing. A row with no observed wind, or no forecast at all, is left out and listed in the report. A row with no airport is a mistake.
 - A wind above 250 knots is a mistake, even in a row that would be left out, since it's likely to be a code such as 999. **A lower code, such as 99, can't be told from a wind,** so replace it with a missing mark.
 - It's a mistake for two cases to have the same airport and agree in every reference column, whatever their winds. A row that's left out repeats nothing. **Nor does a case with no reference column, or with all of them missing,** since equal winds can be honest, so there a row that's pasted in twice counts twice. So does one that differs in any reference cell, such as a row number.
@@ -112,7 +113,7 @@ The proofs cover the calculation, for every input on which it finishes. Reading 
   - Suppose that the forecasts are sound but for a bias of whole knots. Then the limits miss that bias, or the spread gets `YES`, only if one of the four tests gives a false alarm with it taken out. This doesn't cover a bias of part of a knot, or one that grows with the wind.
 
 ## What's only tested
-- Reading the file and the options: that just the named columns are ranked, or else the `f` columns, that every row is a case or is listed, that each wind is read as written, that a missing one isn't a calm, that a repeated case is refused, and that a name is the same however it's typed.
+- Reading the file and the options: that just the named columns are ranked, or else the `f` columns, that each row is one line, that every row is a case or is listed, that each wind is read as written, that a missing one isn't a calm, that a repeated case is refused, and that a name is the same however it's typed.
 - Seen, Expected, and writing the report, which includes its headlines, putting each number in its place and rounding all but the chances. test/reference.py compares these with a plain calculation in Python.
 - That the whole report, with all its tests together, accuses sound forecasts no more often than alpha, with or without `--windy`. This tries every reshuffling of small samples.
 - With `--windy`: that the report is made from the cases that were kept at the limit that you gave, its lines for the limit and for what was set aside, and that the run fails if no case is windy. test/reference.py compares whole reports with a plain calculation.

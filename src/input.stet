@@ -67,14 +67,30 @@ pub fn parse(bytes: [u8], forecast_names: [Text] = []) -> Sample {
 }
 
 fn parse_text(text: Str, forecast_names: [Text]) -> Sample {
-  read_rows(text, forecast_names) catch csv.ParseError(problem) {
-    fail Invalid { line: problem.line, reason: "{problem.kind.message()}" }
+  read_rows(cut_at_open_quote(text), forecast_names) catch csv.ParseError { line, kind } {
+    if kind is :unclosed_quote {
+      fail Invalid { line, reason: "a quote isn't closed on its line" }
+    }
+
+    fail Invalid { line, reason: "{kind.message()}" }
   }
+}
+
+// A row is one line, or two stray quotes, such as ditto marks, could join rows. CSV lets a quoted
+// cell run on, so this ends the text where one would. The reader then refuses that line for its
+// open quote, unless it meets an earlier mistake.
+fn cut_at_open_quote(text: Str) -> Str {
+  var is_open = false
+  for at, byte in text.bytes {
+    if byte == '"' { is_open = not is_open }
+    if is_open and byte is '\n' | '\r' { return text[..at] }
+  }
+
+  text
 }
 
 fn read_rows(text: Str, forecast_names: [Text]) -> Sample {
   var reader = csv.named_reader(text, ',')
-  refuse_joined_rows(reader.names, reader.line)
   reader.rename_columns(name => plain_name(name))
   columns = find_columns(reader.names, forecast_names, reader.line)
 
@@ -82,7 +98,6 @@ fn read_rows(text: Str, forecast_names: [Text]) -> Sample {
   var case_lines = Map<CaseLabel, Int>()
   while reader.next() {
     line = reader.line
-    refuse_joined_rows(reader.row, line)
     airport = read_label(reader.row[columns.airport])
       else fail Invalid { line, reason: "the airport is missing" }
 
@@ -118,14 +133,6 @@ fn refuse_repeat(edit case_lines: Map<CaseLabel, Int>, take label: CaseLabel, li
   }
 
   case_lines.put(label, line)
-}
-
-// Two stray quotes, such as ditto marks, make one cell of all that's between them. If that joins
-// rows into one of the right length, its cells hold a line break and a whole row's commas.
-fn refuse_joined_rows(cells: [Text], line: Int) {
-  if cells.any(cell => cell.has('\n')) and cells.sum(cell => cell.count(",")) >= cells.size - 1 {
-    fail Invalid { line, reason: "a quoted cell seems to run on into another row" }
-  }
 }
 
 // Returns a name in lower case and one normal form, with single spaces and nothing invisible.

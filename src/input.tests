@@ -123,8 +123,8 @@ test "equal rows with no reference column are separate cases" {
   expect parse("airport,observed,f1,f2\n{row}{row}").airports[0].cases == [case, case]
 }
 
-test "a mistake's line counts blank lines and the lines inside a quoted cell" {
-  before = "airport,observed,f1,case\n\nX,1,2,\"two\nlines\"\n"
+test "a mistake's line counts blank lines" {
+  before = "airport,observed,f1,case\n\nX,1,2,\"one, two\"\n\r\n"
   expect refusal("{before}{each("X,1,x,", ",1,2,", "X,1", "X,1,2,\"open")}").starts_with("5: ")
 }
 
@@ -137,9 +137,9 @@ test "damaged input is read or refused, and never panics" (position: u8, new_byt
 
 test "ditto marks don't give one airport's winds to another" {
   text = "airport,date,observed,f1\nEGLL,1 May,1,2\nEGPB,\",3,4\nEGPH,\",5,6\n"
-  expect refusal(text) == "3: a quoted cell seems to run on into another row"
+  expect refusal(text) == "3: a quote isn't closed on its line"
   expect refusal("airport,observed,\",f1\nX,1,\",2\nX,3,4,5\n")
-    == "1: a quoted cell seems to run on into another row"
+    == "1: a quote isn't closed on its line"
 }
 
 // A stray quote has no partner on its own line.
@@ -388,13 +388,5 @@ test "of two rows with mistakes, the first is reported" {
   (first, second) = (each(BadRow.all), each(BadRow.all))
   start = concat(["airport,date,observed,f1\nX,1,2,3\n", first.bytes, "\n"])
   expect parse(start) fails Invalid { line: 3, .. }
-
-  // A second quote closes the first. That makes one row, whose mistake is the text after it.
-  expected_line = if first is :open_quote and second is :open_quote { 4 } else { 3 }
-  _ = parse(concat([start, second.bytes])) catch Invalid(mistake) {
-    expect mistake.line == expected_line
-    return
-  }
-
-  panic("the file was accepted")
+  expect parse(concat([start, second.bytes])) fails Invalid { line: 3, .. }
 }
