@@ -158,6 +158,7 @@ test "--forecasts picks the forecasts out of an export" with scenarios {
 
     EGLL: too little evidence to test
       3 cases, 1 with missing forecasts
+      Caution: 2 cases share a date with another, which makes a false alarm likelier.
 
       Rank  Weight
          1    0.00
@@ -1068,5 +1069,66 @@ test "a quote that's still open at the end of its line stops the run there" with
       exit_code: 1,
       stderr: "windrank: line {line}: a quote isn't closed on its line\n",
     }
+  })
+}
+
+test "judged cases that share a date get a caution, and no other rows count" with scenarios {
+  file = """
+    airport,date,lead,observed,f1,f2
+    EGLL,1 May,24,22,20,25
+    EGLL, 1 MAY,48,22,18,21
+    EGLL,1 May,72,22,23,24
+    EGLL,2 May,24,12,14,21
+    EGLL,2 May,48,12,10,13
+    EGLL,,24,30,28,31
+    EGLL,NA,48,25,25,27
+    EGPH,1 May,24,26,24,28
+    EGPH,1 May,48,26,,
+    EGPH,2 May,24,9,8,20
+    """
+  expected = """
+    Forecasts: f1, f2
+    Threshold: 0.05 / 8 tests = 0.00625
+    Windy: 20 kt or more
+    Set aside: EGLL, 1 light case
+    Left out: line 10, EGPH, has no forecasts
+
+    EGLL: no fault found, but 1 of 4 tests can't tell
+      6 cases
+      Caution: 3 cases share a date with another, which makes a false alarm likelier.
+
+      Rank  Weight
+         1    2.50  ########################################
+         2    2.50  ########################################
+         3    1.00  ################
+
+      Fault        The wind                Seen  Expected  Chance  Found
+      biased low   leans high             41.7%     50.0%  0.831   no
+      biased high  leans low              58.3%     50.0%  0.292   no
+      too narrow   lands at the extremes  58.3%     66.7%  0.790   can't tell
+      too wide     avoids the extremes    41.7%     33.3%  0.429   no
+
+    EGPH: too little evidence to test
+      2 cases
+
+      Rank  Weight
+         1    0.00
+         2    2.00  ########################################
+         3    0.00
+
+      Fault        The wind                 Seen  Expected  Chance  Found
+      biased low   leans high              50.0%     50.0%  0.667   can't tell
+      biased high  leans low               50.0%     50.0%  0.667   can't tell
+      too narrow   lands at the extremes    0.0%     66.7%  1.00    can't tell
+      too wide     avoids the extremes    100.0%     33.3%  0.111   can't tell
+
+    "can't tell": even the most one-sided ranks in these cases would not pass the threshold, so the
+    fault isn't ruled out. That takes more cases or fewer ties, and for "too narrow" and "too wide",
+    at least two forecasts in a case.
+
+    """
+  with_tool(() => {
+    expect run_command("--forecasts f --windy 20", input: file)
+      == CommandResult { stdout: expected }
   })
 }
