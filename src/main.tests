@@ -1132,3 +1132,61 @@ test "judged cases that share a date get a caution, and no other rows count" wit
       == CommandResult { stdout: expected }
   })
 }
+
+// Ways to type a date. Two of them match just if they mean the same day.
+table Date | typed: Str            | day: Int? {
+  first    | "1 août"              | 1
+  retyped  | "\" 1  AOU\u{302}T\"" | 1
+  padded   | "01 août"             | 2
+  blank    | ""                    | none
+  marked   | "na"                  | none
+}
+
+type Weather = gale | light | unobserved
+data DatedRow { is_at_x: Bool, date: Date, weather: Weather }
+
+// The lead times keep the cases from being repeats, and all the rows have the same time.
+fn dated_file(rows: [DatedRow], date_heading: Str) -> Text {
+  var file = "airport,time,{date_heading},lead,observed,f1\n"
+  for lead, row in rows {
+    observed = match row.weather {
+      :gale => "40"
+      :light => "5"
+      :unobserved => ""
+    }
+
+    file.add("{if row.is_at_x { "X" } else { "Y" }},06Z,{row.date.typed},{lead},{observed},9\n")
+  }
+
+  file
+}
+
+test "an airport has the caution just if two of its judged cases share a date" (
+  drawn: List<DatedRow>,
+) with scenarios {
+  option = each("", "--bias", "--windy 20")
+  rows = drawn.first_items(10) + [DatedRow { is_at_x: true, date: :first, weather: :gale }]
+  judged =
+    rows.filter(row => row.weather is :gale or row.weather is :light and option != "--windy 20")
+  with_tool(() => {
+    // Cautions aside, the report is that of a file whose dates are under another heading.
+    undated = run_command("--forecasts f {option}", input: dated_file(rows, "day")).stdout
+    expect not undated.contains("Caution")
+
+    var expected = undated.lines().map(line => "{line}\n")
+    for (heading, is_at_x) in [("X: ", true), ("Y: ", false)] {
+      days = judged.filter(row => row.is_at_x == is_at_x).filter_map(row => row.date.day)
+      sharing = days.count(day => days.count(other => other == day) >= 2)
+      if sharing == 0 { continue }
+
+      at = expected.find_where(line => line.starts_with(heading)) else panic("there's no section")
+      expected.insert(
+        at + 2,
+        "  Caution: {sharing} cases share a date with another, which makes a false alarm likelier.\n",
+      )
+    }
+
+    expect run_command("--forecasts f {option}", input: dated_file(rows, "Date"))
+      == CommandResult { stdout: expected.join("") }
+  })
+}
