@@ -8,7 +8,7 @@
 2. A case with missing forecasts is judged against its own number of ranks. A missing forecast is never a calm.
 3. A chance that's given as exact is the true count of ways, with each case's ties as they are.
 4. No fault is declared unless its exact chance passes the threshold, adjusted for every test in the report.
-5. Sound forecasts are accused no more often than the user allowed, however many airports there are, with or without `--windy`.
+5. If the cases are independent, sound forecasts are accused no more often than the user allowed, however many airports there are, with or without `--windy`.
 6. No row is dropped or misread silently.
 7. What's printed after "at most" is never below the exact chance, and up to nine forecasts never need it.
 8. "No" is never said of a test that no choice of observed winds could have passed, nor "can't tell" of one that some choice could. With `--bias`, this applies to each bias separately.
@@ -21,6 +21,7 @@
 15. With `--windy`, no case whose observed wind is at or above the limit is set aside.
 16. Every row is judged, counted as set aside, or listed as left out, and only one of those.
 17. In any report, each row of the file is one line, and no wind is taken from another line.
+18. An airport has the caution exactly when two of its judged cases share a date. It changes no chance or verdict.
 
 ## Other rules
 - Airports are reported in alphabetical order, in capitals, and `egll` is the same as `EGLL`. Column names and missing marks ignore case too, and spaces around a cell are dropped.
@@ -39,4 +40,4 @@
 - With `--windy`, a case is windy if its observed wind or any of its forecasts is at or above the limit. Reference columns play no part.
 - With `--windy`, if every row is left out, the message says both that and that no case is windy.
 - If `--windy` is given twice, the last one is used.
-- A count of cases, whether judged or set aside, has commas between its thousands.
+- A count of cases, whether judged, set aside or sharing a date, has commas between its thousands.

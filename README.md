@@ -24,7 +24,7 @@ A CSV file with a row for each case, and winds in whole knots. The example's are
 - A blank cell, `M` or `NA` is missing. A row with no observed wind, or no forecast at all, is left out and listed in the report. A row with no airport is a mistake.
 - A wind above 250 knots is a mistake, even in a row that would be left out, since it's likely to be a code such as 999. **A lower code, such as 99, can't be told from a wind,** so replace it with a missing mark.
 - It's a mistake for two cases to have the same airport and agree in every reference column, whatever their winds. A row that's left out repeats nothing. **Nor does a case with no reference column, or with all of them missing,** since equal winds can be honest, so there a row that's pasted in twice counts twice. So does one that differs in any reference cell, such as a row number.
-- The odds suppose that cases are independent. Winds an hour apart aren't, so use about one case a day for each airport.
+- The odds suppose that cases are independent. Winds an hour apart aren't, so use about one case a day for each airport. Nor are one day's forecasts at several lead times, which share an observed wind, so **use one lead time for each report.**
 
 ## The report
 This is one of the example's three airports:
@@ -53,6 +53,12 @@ This is one of the example's three airports:
 - **Found** is `YES` if the chance is at or below alpha divided by the number of tests, which is four for each airport (Bonferroni's adjustment). It's `can't tell` if no choice could have passed, as with few cases or many calms. With only one forecast in each case, "too narrow" and "too wide" can never tell.
 
 "Biased low" means that the forecasts were weaker than the wind. A strong bias also puts the wind at an extreme, so "too narrow" beside a bias may be due to the bias alone. A note at the end then says so, and advises `--bias` unless you gave `--windy`.
+
+If some of an airport's judged cases share a date, this line comes under its count of cases, whether or not a fault is found. The chances and verdicts don't allow for it.
+
+      Caution: 4 cases share a date with another, which makes a false alarm likelier.
+
+Dates are compared as for repeated cases. A missing date matches nothing, and rows that are left out or set aside play no part. **Only the `date` column is looked at, as text, so cases may depend on each other and get no caution.** That's so if one day is written as both `1 May` and `01 May`, if the cell has the hour too, or if the column has another name.
 
 With some sixteen forecasts or more, even two dozen cases of many different sizes or ties can make too many totals to count. Such a chance is shown as `at most`. That's a true upper bound, so a fault that's found still stands. In trials it was usually within 2% of the exact chance, and up to 8% above it with 100 forecasts and many ties.
 
@@ -99,7 +105,7 @@ The proofs cover the calculation, for every input on which it finishes. Reading 
   - The two for leaning are exact if the airport's cases all have the same number of forecasts, up to 2,519.
   - The two for extremes are exact if no more than ten of a case's values are the same.
 - **Found.** Every airport gets all four tests, at a threshold of alpha over four tests an airport. A fault is declared only if its exact chance passes that, and always if its chance passes and isn't a bound. A test says `can't tell` only if no choice of observed winds would have passed, and `no` only if some choice would have.
-- **False alarms.** Of all the ways of choosing the observed winds, the share that would pass any one test is at most the threshold. The odds are the same whichever of a case's values was the observed one. **This limits false alarms only if the cases are independent, which the program doesn't check.** Rows that share an observed wind, such as one day at several lead times, aren't.
+- **False alarms.** Of all the ways of choosing the observed winds, the share that would pass any one test is at most the threshold. The odds are the same whichever of a case's values was the observed one. **This limits false alarms only if the cases are independent, which the program checks only by its caution on dates.** Rows that share an observed wind, such as one day at several lead times, aren't.
 - **Rounding.** A chance is rounded to the nearest three digits, and a bound is rounded up.
 - **With `--windy`.**
   - Each airport keeps just its cases that have a wind at or above the limit, observed or forecast. So no case whose observed wind is windy is set aside.
@@ -114,6 +120,7 @@ The proofs cover the calculation, for every input on which it finishes. Reading 
 
 ## What's only tested
 - Reading the file and the options: that just the named columns are ranked, or else the `f` columns, that each row is one line, that every row is a case or is listed, that each wind is read as written, that a missing one isn't a calm, that a repeated case is refused, and that a name is the same however it's typed.
+- That an airport has the caution just when two of its judged cases share a date, with the right count, and that the rest of the report is unchanged.
 - Seen, Expected, and writing the report, which includes its headlines, putting each number in its place and rounding all but the chances. test/reference.py compares these with a plain calculation in Python.
 - That the whole report, with all its tests together, accuses sound forecasts no more often than alpha, with or without `--windy`. This tries every reshuffling of small samples.
 - With `--windy`: that the report is made from the cases that were kept at the limit that you gave, its lines for the limit and for what was set aside, and that the run fails if no case is windy. test/reference.py compares whole reports with a plain calculation.

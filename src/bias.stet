@@ -28,6 +28,7 @@ pub fn take_out(cases: [Case], knots: Bias) -> List<Case> {
   claim result == without(cases, knots)
 
   cases.map(case => Case {
+    ..case,
     observed: lowered(case.observed, max(-knots, 0)),
     forecasts: case.forecasts.map(forecast => lowered(forecast, max(knots, 0))),
   })

@@ -29,7 +29,13 @@ pub data Invalid { line: Int, reason: Text }
 pub data WrongName { reason: Text }
 
 // The positions of the columns in each row.
-data Columns { airport: Int, observed: Int, forecasts: List<Int>, references: List<Int> }
+data Columns {
+  airport: Int,
+  observed: Int,
+  forecasts: List<Int>,
+  references: List<Int>,
+  date: Int?,  // This is one of the references too.
+}
 
 // What tells one case from another. A reference cell that's missing is none.
 data CaseLabel { airport: Text, references: List<Text?> }
@@ -109,7 +115,8 @@ fn read_rows(text: Str, forecast_names: [Text]) -> Sample {
       some(observed) => {
         references = columns.references.map(column => read_label(reader.row[column]))
         refuse_repeat(edit case_lines, CaseLabel { airport, references }, line)
-        cases.get_or_insert(airport, []).push(Case { observed, forecasts })
+        date = if columns.date is some(column) { read_label(reader.row[column]) } else { none }
+        cases.get_or_insert(airport, []).push(Case { observed, forecasts, date })
       }
     }
   }
@@ -171,7 +178,8 @@ fn find_columns(names: [Text], forecast_names: [Text], line: Int) -> Columns {
     }
 
     if forecasts.size >= 1 {
-      return Columns { airport: airport_at, observed: observed_at, forecasts, references }
+      date = names.find("date")
+      return Columns { airport: airport_at, observed: observed_at, forecasts, references, date }
     }
   }
 

@@ -101,7 +101,7 @@ test "every wind is read as written, for its own airport" (
     }
 
     if observation is some(observed) and forecasts.size >= 1 {
-      cases[Int(name)].push(Case { observed, forecasts })
+      cases[Int(name)].push(Case { observed, forecasts, date: "2" })
     } else {
       gap: Gap = if observation is none { :observation } else { :forecasts }
       expected.left_out.push(LeftOut { line: lines.size, airport, gap })
@@ -143,15 +143,15 @@ test "ditto marks don't give one airport's winds to another" {
 }
 
 // A stray quote has no partner on its own line.
-table Label | typed: Str        | is_stray: Bool {
-  plain     | "1 May"           | false
-  quoted    | "\"May 1, 2026\"" | false
-  doubled   | "\"\"\"wet\"\"\"" | false
-  two_lines | "\"gusty,\nwet\"" | true
-  lone_cr   | "\"gusty\rwet\""  | true
-  ditto     | "\""              | true
-  opened    | "\"1 May"         | true
-  closed    | "1 May\""         | true
+table Label | typed: Str        | is_stray: Bool | read_as: Text? {
+  plain     | "1 May"           | false          | "1 MAY"
+  quoted    | "\"May 1, 2026\"" | false          | "MAY 1, 2026"
+  doubled   | "\"\"\"wet\"\"\"" | false          | "\"WET\""
+  two_lines | "\"gusty,\nwet\"" | true           | none
+  lone_cr   | "\"gusty\rwet\""  | true           | none
+  ditto     | "\""              | true           | none
+  opened    | "\"1 May"         | true           | none
+  closed    | "1 May\""         | true           | none
 }
 
 test "whatever quotes the labels have, each row is read as written or the file is refused" (
@@ -161,7 +161,7 @@ test "whatever quotes the labels have, each row is read as written or the file i
   var text = "airport,date,observed,case,f1,f2,f3,time\n", expected = List<Case>()
   for wind, (date, case) in labels {
     text.add("X,{date.typed},{wind},{case.typed},{wind},1,2,{wind}\n")
-    expected.push(Case { observed: wind, forecasts: [wind, 1, 2] })
+    expected.push(Case { observed: wind, forecasts: [wind, 1, 2], date: date.read_as })
   }
 
   sample = parse(text) catch _ {

@@ -10,7 +10,9 @@ pub const max_knots = 250
 pub type Knots = Int where 0 <= it <= max_knots
 
 // One observed wind, with the forecasts that were made for it. Missing ones aren't listed.
-pub data Case { observed: Knots, forecasts: List<Knots> } where forecasts.size >= 1
+// The date is only compared with other cases', and plays no part in ranking.
+pub data Case { observed: Knots, forecasts: List<Knots>, date: Text? = none }
+  where forecasts.size >= 1
 
 // Claims describe a case by these, and not by the code that places its wind.
 pub spec fn Case.winds(self) -> [Knots] { @forecasts + [@observed] }

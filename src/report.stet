@@ -84,6 +84,12 @@ fn airport_section(judged: AirportVerdict, forecast_count: Int) -> Text {
   incomplete = cases.count(case => case.forecasts.size < forecast_count)
   if incomplete > 0 { text.add(", {incomplete} with missing forecasts") }
 
+  sharing = count_sharing_a_date(cases)
+  if sharing > 0 {
+    text.add("\n  Caution: {sharing.with_commas()} cases share a date with another, ")
+    text.add("which makes a false alarm likelier.")
+  }
+
   found = judged.correction else return "{text}\n\n{tables(cases, judged.findings)}"
   leaning = tables(cases, judged.findings.filter(finding => not finding.test.fault.is_spread))
   spread = tables(
@@ -91,6 +97,16 @@ fn airport_section(judged: AirportVerdict, forecast_count: Int) -> Text {
     judged.findings.filter(finding => finding.test.fault.is_spread),
   )
   "{text}\n\n{leaning}\n  {bias_line(found)}\n\n{spread}"
+}
+
+// The odds suppose that cases are independent, which those of one date seldom are.
+fn count_sharing_a_date(cases: [Case]) -> Int {
+  var counts = Map<Text, Int>()
+  for case in cases {
+    if case.date is some(date) { counts.increment(date) }
+  }
+
+  cases.count(case => case.date is some(date) and counts[date] >= 2)
 }
 
 fn tables(cases: [Case], findings: [Finding]) -> Text {

@@ -77,3 +77,8 @@ test "the line for a bias signs all but zero, and omits an absent limit" {
   )
   expect bias_line(Correction { estimate, limits }) == "Bias: {shown}. With it taken out:"
 }
+
+test "the caution's count has commas between its thousands, as the count of cases has" {
+  report = report_on(List.filled(1000, Case { observed: 5, forecasts: [5], date: "1 MAY" }))
+  expect report.contains("\n  1,000 cases\n  Caution: 1,000 cases share a date with another, ")
+}
