@@ -1190,3 +1190,39 @@ test "an airport has the caution just if two of its judged cases share a date" (
       == CommandResult { stdout: expected.join("") }
   })
 }
+
+test "a name that ends in a digit doesn't take longer numbers" with scenarios {
+  file = """
+    airport,observed,f1,f2,f3,f10,f21,m,m10
+    EGLL,7,6,9,1,1,1,8,5
+    EGLL,12,10,11,30,30,x,12,
+    """
+  expected = """
+    Forecasts: f1, f2, m, m10
+    Threshold: 0.05 / 4 tests = 0.0125
+
+    EGLL: too little evidence to test
+      2 cases, 1 with missing forecasts
+
+      Rank  Weight
+         1    0.00
+         2    0.00
+         3    1.20  ########################################
+         4    0.40  #############
+         5    0.40  #############
+
+      Fault        The wind                Seen  Expected  Chance  Found
+      biased low   leans high             62.5%     50.0%  0.350   can't tell
+      biased high  leans low              37.5%     50.0%  0.750   can't tell
+      too narrow   lands at the extremes  25.0%     45.0%  0.850   can't tell
+      too wide     avoids the extremes    75.0%     55.0%  0.450   can't tell
+
+    "can't tell": even the most one-sided ranks in these cases would not pass the threshold, so the
+    fault isn't ruled out. That takes more cases or fewer ties, and for "too narrow" and "too wide",
+    at least two forecasts in a case.
+
+    """
+  with_tool(() => {
+    expect run_command("--forecasts f1,F2,m", input: file) == CommandResult { stdout: expected }
+  })
+}
