@@ -390,3 +390,24 @@ test "of two rows with mistakes, the first is reported" {
   expect parse(start) fails Invalid { line: 3, .. }
   expect parse(concat([start, second.bytes])) fails Invalid { line: 3, .. }
 }
+
+type Number = Int where 0 <= it <= 120
+
+test "names that end in a digit take just their own columns, and each has to have one" (
+  first: Number,
+  others: List<Number>,
+  absent: List<Number>,
+) {
+  stem = each("f", "", "run 2 m", "é")
+  given = Set.of([first] + others.first_items(2)).keys().map(number => "{stem}{number}")
+  columns = List
+    .filled_by(121, number => "{stem}{number}")
+    .filter(name => not absent.any(number => name == "{stem}{number}"))
+  text = "airport,observed,{columns.join(",")},{stem}01"
+
+  if given.all(name => columns.has(name)) {
+    expect parse(text, given).forecast_columns == columns.filter(name => given.has(name))
+  } else {
+    expect parse(text, given) fails WrongName { .. }
+  }
+}

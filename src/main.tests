@@ -207,7 +207,7 @@ type Name = f | f1 | m | m1 | control
 table Heading | typed: Str | taken_by: List<Name> {
   f           | "f"        | [:f]
   f1          | "F1"       | [:f, :f1]
-  f10         | "f10"      | [:f, :f1]
+  f10         | "f10"      | [:f]
   m1          | " m1"      | [:m, :m1]
   m02         | "m02"      | [:m]
   control     | "Control"  | [:control]
