@@ -22,6 +22,7 @@
 16. Every row is judged, counted as set aside, or listed as left out, and only one of those.
 17. In any report, each row of the file is one line, and no wind is taken from another line.
 18. An airport has the caution exactly when two of its judged cases share a date. It changes no chance or verdict.
+19. A name in `--forecasts` that ends in a digit ranks no column but its own.
 
 ## Other rules
 - Airports are reported in alphabetical order, in capitals, and `egll` is the same as `EGLL`. Column names and missing marks ignore case too, and spaces around a cell are dropped.

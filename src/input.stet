@@ -194,8 +194,11 @@ fn is_forecast(column_name: Str, forecast_names: [Text]) -> Bool {
   forecast_names.any(given => takes(given, column_name))
 }
 
-// A forecast's name takes the columns that have that name, alone or followed by digits.
+// A forecast's name takes the columns that have that name, alone or followed by digits. But one
+// that ends in a digit is already numbered, and takes only its own.
 fn takes(forecast_name: Str, column_name: Str) -> Bool {
+  if forecast_name.bytes.last() is some('0'..='9') { return column_name == forecast_name }
+
   column_name.strip_prefix(forecast_name) is some(rest) and rest.bytes.all(byte => byte.is_digit())
 }
 
