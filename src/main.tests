@@ -1226,3 +1226,38 @@ test "a name that ends in a digit doesn't take longer numbers" with scenarios {
     expect run_command("--forecasts f1,F2,m", input: file) == CommandResult { stdout: expected }
   })
 }
+
+test "winds may end in a point and zeros, but dates are still compared as text" with scenarios {
+  file = """
+    airport,date,observed,f1,f2
+    EGLL,"May 1, 2026",6.0,6,9.00
+    EGLL,1,0.0,,3.0
+    EGLL,1.0,250.0,249.0,10.0
+    """
+  expected = """
+    Forecasts: f1, f2
+    Threshold: 0.05 / 4 tests = 0.0125
+
+    EGLL: too little evidence to test
+      3 cases, 1 with missing forecasts
+
+      Rank  Weight
+         1    1.17  ########################################
+         2    0.83  #############################
+         3    1.00  ##################################
+
+      Fault        The wind                Seen  Expected  Chance  Found
+      biased low   leans high             47.2%     50.0%  0.611   can't tell
+      biased high  leans low              52.8%     50.0%  0.500   can't tell
+      too narrow   lands at the extremes  83.3%     77.8%  0.667   can't tell
+      too wide     avoids the extremes    16.7%     22.2%  0.778   can't tell
+
+    "can't tell": even the most one-sided ranks in these cases would not pass the threshold, so the
+    fault isn't ruled out. That takes more cases or fewer ties, and for "too narrow" and "too wide",
+    at least two forecasts in a case.
+
+    """
+  with_tool(() => {
+    expect run_command("", input: file) == CommandResult { stdout: expected }
+  })
+}
