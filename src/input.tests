@@ -32,7 +32,8 @@ test "rows with nothing to rank are listed" {
 }
 
 test "only whole knots are winds, even in a row that would be left out" {
-  cell = each("-1", "7.5", "12G20", "1e2", "calm", "-99999999999999999999")
+  cell =
+    each("-1", "7.5", "12G20", "1e2", "calm", "-99999999999999999999", ".0", "-1.0", "M.0", "NA.0")
   expect refusal("airport,observed,f1\nX,{each("1", "")},{cell}")
     == "2: expected whole knots in column \"f1\", but found \"{cell}\""
   expect refusal("airport,observed,f1\nX,{cell},1")
@@ -345,6 +346,9 @@ test "a wind in any column or row is refused just if it's above 250 knots" (draw
     ("{drawn}", drawn > 250),
     ("250", false),
     ("251", true),
+    ("{drawn}.0", drawn > 250),
+    ("250.00", false),
+    ("251.0", true),
     ("+0999", true),
     ("999.9", true),
     ("99999999999999999999", true),
@@ -410,4 +414,25 @@ test "names that end in a digit take just their own columns, and each has to hav
   } else {
     expect parse(text, given) fails WrongName { .. }
   }
+}
+
+type Zeros = Int where 1 <= it <= 30  // That's more places than a float can hold.
+
+// Returns a file with this cell as its observed wind, or else as its forecast.
+fn file_with_wind(cell: Str, is_observed: Bool) -> Text {
+  "airport,observed,f1\nX,{if is_observed { "{cell},7" } else { "7,{cell}" }}"
+}
+
+test "a point and zeros don't change a wind, and nothing else may follow one" (
+  knots: Knots,
+  places: Zeros,
+  is_observed: Bool,
+) {
+  (whole, zeros) = ("{each("", "+", "00")}{knots}", "0".repeat(places))
+  expect parse(file_with_wind(" {whole}.{zeros} ", is_observed))
+    == parse(file_with_wind("{knots}", is_observed))
+
+  ending =
+    each(".", ".5", ".{zeros}1", ".1{zeros}", ".0.0", "..0", " .0", ". 0", "e0", ".0e0", ".-0")
+  expect parse(file_with_wind("{whole}{ending}", is_observed)) fails Invalid { line: 2, .. }
 }
