@@ -21,6 +21,7 @@ A CSV file with a row for each case, and winds in whole knots. The example's are
 - `airport` and `observed` are required. A forecast's column is named `f`, alone or followed by digits, and the report's first line lists them in the file's order. `case`, `date` and `time` are reference columns, which are never ranked. Any other column is a mistake.
 - `--forecasts` gives other names in place of `f`, separated by commas. So `m,control` takes `m1`, `m02` and `control`, but not `mean`. A name that ends in a digit, 0 to 9, takes only the column of that name, so `f1,f2` doesn't take `f10`. The remaining columns are then reference columns too, and may hold any text on one line. A name that's empty, takes no column, or is `airport`, `observed`, `case`, `date` or `time`, is a wrong option.
 - **A row is one line,** so a cell can't hold a line break, even in a note or the header. A quote that opens a cell and isn't closed before the next LF or CR, such as a ditto mark, is a mistake on that line. A quoted cell may hold commas and doubled quotes.
+- A wind may be followed by a point and zeros, so `6.0` is 6. But `6.5`, `6.`, `.0` and `6e0` are mistakes. This is only for winds, and not for options or reference cells.
 - A blank cell, `M` or `NA` is missing. A row with no observed wind, or no forecast at all, is left out and listed in the report. A row with no airport is a mistake.
 - A wind above 250 knots is a mistake, even in a row that would be left out, since it's likely to be a code such as 999. **A lower code, such as 99, can't be told from a wind,** so replace it with a missing mark.
 - It's a mistake for two cases to have the same airport and agree in every reference column, whatever their winds. A row that's left out repeats nothing. **Nor does a case with no reference column, or with all of them missing,** since equal winds can be honest, so there a row that's pasted in twice counts twice. So does one that differs in any reference cell, such as a row number.

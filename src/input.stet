@@ -215,7 +215,7 @@ fn read_wind(reader: csv.Reader, column: Int) -> Knots? {
   cell = unicode.trim(reader.row[column])
   if is_missing(cell) { return none }
 
-  if cell.to_int() is some(number) and Knots.of(number) is some(knots) { return knots }
+  if whole_number(cell) is some(number) and Knots.of(number) is some(knots) { return knots }
 
   // This is read as a float so that a code such as 999.9 gets the same advice.
   if cell.to_float() is some(number) and number > F64(max_knots) {
@@ -230,4 +230,14 @@ fn read_wind(reader: csv.Reader, column: Int) -> Knots? {
     line: reader.line,
     reason: "expected whole knots in column \"{reader.names[column]}\", but found \"{cell}\"",
   }
+}
+
+// Exports often write 6 as 6.0. A float would take a tiny fraction for zeros too.
+fn whole_number(cell: Str) -> Int? {
+  (whole, places) = cell.cut('.')
+  if places is some(digits) and (digits.is_empty() or digits.bytes.any(digit => digit != '0')) {
+    return none
+  }
+
+  whole.to_int()
 }
