@@ -1261,3 +1261,62 @@ test "winds may end in a point and zeros, but dates are still compared as text" 
     expect run_command("", input: file) == CommandResult { stdout: expected }
   })
 }
+
+test "accents don't move an airport, whether it's judged or set aside" with scenarios {
+  file = """
+    airport,observed,f1
+    Murcia,5,3
+    Ávila,5,3
+    Ørland,5,3
+    Zaragoza,5,3
+    Málaga,5,3
+    Malaga,5,3
+    Vigo,9,3
+    Évora,10,12
+    """
+  expected = """
+    Forecasts: f1
+    Threshold: 0.05 / 8 tests = 0.00625
+    Windy: 9 kt or more
+    Set aside: ÁVILA, 1 light case
+    Set aside: MALAGA, 1 light case
+    Set aside: MÁLAGA, 1 light case
+    Set aside: MURCIA, 1 light case
+    Set aside: ZARAGOZA, 1 light case
+    Set aside: ØRLAND, 1 light case
+
+    ÉVORA: too little evidence to test
+      1 case
+
+      Rank  Weight
+         1    1.00  ########################################
+         2    0.00
+
+      Fault        The wind                 Seen  Expected  Chance  Found
+      biased low   leans high              25.0%     50.0%  1.00    can't tell
+      biased high  leans low               75.0%     50.0%  0.500   can't tell
+      too narrow   lands at the extremes  100.0%    100.0%  1.00    can't tell
+      too wide     avoids the extremes      0.0%      0.0%  1.00    can't tell
+
+    VIGO: too little evidence to test
+      1 case
+
+      Rank  Weight
+         1    0.00
+         2    1.00  ########################################
+
+      Fault        The wind                 Seen  Expected  Chance  Found
+      biased low   leans high              75.0%     50.0%  0.500   can't tell
+      biased high  leans low               25.0%     50.0%  1.00    can't tell
+      too narrow   lands at the extremes  100.0%    100.0%  1.00    can't tell
+      too wide     avoids the extremes      0.0%      0.0%  1.00    can't tell
+
+    "can't tell": even the most one-sided ranks in these cases would not pass the threshold, so the
+    fault isn't ruled out. That takes more cases or fewer ties, and for "too narrow" and "too wide",
+    at least two forecasts in a case.
+
+    """
+  with_tool(() => {
+    expect run_command("--windy 9", input: file) == CommandResult { stdout: expected }
+  })
+}
