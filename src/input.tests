@@ -436,3 +436,41 @@ test "a point and zeros don't change a wind, and nothing else may follow one" (
     each(".", ".5", ".{zeros}1", ".1{zeros}", ".0.0", "..0", " .0", ". 0", "e0", ".0e0", ".-0")
   expect parse(file_with_wind("{whole}{ending}", is_observed)) fails Invalid { line: 2, .. }
 }
+
+// A letter as it may be typed, as a report shows it, and with any accents taken off.
+table Letter    | typed: Str | shown: Str | bare: Str {
+  a             | "a"        | "A"        | "A"
+  a_acute       | "á"        | "Á"        | "A"
+  a_ring        | "a\u{30a}" | "Å"        | "A"
+  e             | "E"        | "E"        | "E"
+  e_two_accents | "ệ"        | "Ệ"        | "E"
+  i_dotted      | "İ"        | "İ"        | "I"
+  n_tilde       | "ñ"        | "Ñ"        | "N"
+  q_acute       | "q\u{301}" | "Q\u{301}" | "Q"  // There's no single character for this.
+  z             | "z"        | "Z"        | "Z"
+  z_caron       | "ž"        | "Ž"        | "Z"
+  o_slashed     | "ø"        | "Ø"        | "Ø"
+  thorn         | "þ"        | "Þ"        | "Þ"
+  l_barred      | "ł"        | "Ł"        | "Ł"
+  alpha_acute   | "ά"        | "Ά"        | "Α"
+  beta          | "β"        | "Β"        | "Β"
+  thai_vowel    | "กิ"        | "กิ"        | "กิ"  // This mark is a vowel, and not an accent.
+  han           | "北"       | "北"       | "北"
+  hangul        | "김"       | "김"       | "김"
+}
+
+test "airports are in order without their accents, and then with them" (
+  drawn: List<(Letter, Letter?)>,
+) {
+  var text = "airport,observed,f1\n", expected = Set<(Text, Text)>()
+  for (first, second) in drawn {
+    letters: List<Letter> = if second is some(letter) { [first, letter] } else { [first] }
+    text.add("{letters.map(letter => letter.typed).join("")},5,3\n")
+    expected.add(
+      (letters.map(letter => letter.bare).join(""), letters.map(letter => letter.shown).join(""))
+    )
+  }
+
+  expect parse(text).airports.map(airport => copy airport.name)
+    == expected.keys().sorted().map(((_, shown)) => copy shown)
+}
