@@ -25,7 +25,8 @@
 19. A name in `--forecasts` that ends in a digit ranks no column but its own.
 
 ## Other rules
-- Airports are reported in alphabetical order, in capitals, and `egll` is the same as `EGLL`. Column names and missing marks ignore case too, and spaces around a cell are dropped.
+- Airports whose names differ only in their accents are in the order of their Unicode code points, so MALAGA comes before MÁLAGA.
+- Airports are reported in capitals, and `egll` is the same as `EGLL`. Column names and missing marks ignore case too, and spaces around a cell are dropped.
 - In the name of an airport or a column, invisible characters are dropped, a run of spaces is one space, and it doesn't matter how an accent was typed. The accent itself counts.
 - Reference cells are compared as airports' names are, so `1` and `01` differ, and the missing marks are all alike. A repeated case is reported on its own line, and the message gives the earlier one's.
 - A mistake anywhere in the file stops the run, with its line and no report. If several rows have one, the first is reported. Mistakes include a negative or fractional wind, an airport that's blank, `M` or `NA`, a row of the wrong length, and a column with no name or a repeated one, even with `--forecasts`.

@@ -61,6 +61,8 @@ If some of an airport's judged cases share a date, this line comes under its cou
 
 Dates are compared as for repeated cases. A missing date matches nothing, and rows that are left out or set aside play no part. **Only the `date` column is looked at, as text, so cases may depend on each other and get no caution.** That's so if one day is written as both `1 May` and `01 May`, if the cell has the hour too, or if the column has another name.
 
+Airports are in alphabetical order, as if their accents were taken off, though names that differ in an accent stay separate airports. Languages differ on letters that aren't a plain one with an accent added, such as Ø and Þ, so those come after Z.
+
 With some sixteen forecasts or more, even two dozen cases of many different sizes or ties can make too many totals to count. Such a chance is shown as `at most`. That's a true upper bound, so a fault that's found still stands. In trials it was usually within 2% of the exact chance, and up to 8% above it with 100 forecasts and many ties.
 
 For each airport, four dozen cases took up to 4 seconds with 50 forecasts and 11 with 100, in about 60 MB. A year of 8 forecasts takes about half a second. A year of many forecasts is slow if even a few are missing: with up to three missing, 20 forecasts took 18 seconds, and 50 took two minutes and 300 MB.
@@ -120,7 +122,7 @@ The proofs cover the calculation, for every input on which it finishes. Reading 
   - Suppose that the forecasts are sound but for a bias of whole knots. Then the limits miss that bias, or the spread gets `YES`, only if one of the four tests gives a false alarm with it taken out. This doesn't cover a bias of part of a knot, or one that grows with the wind.
 
 ## What's only tested
-- Reading the file and the options: that just the named columns are ranked, or else the `f` columns, that each row is one line, that every row is a case or is listed, that each wind is read as written, that a missing one isn't a calm, that a repeated case is refused, and that a name is the same however it's typed.
+- Reading the file and the options: that just the named columns are ranked, or else the `f` columns, that each row is one line, that every row is a case or is listed, that each wind is read as written, that a missing one isn't a calm, that a repeated case is refused, that a name is the same however it's typed, and the order of the airports.
 - That an airport has the caution just when two of its judged cases share a date, with the right count, and that the rest of the report is unchanged.
 - Seen, Expected, and writing the report, which includes its headlines, putting each number in its place and rounding all but the chances. test/reference.py compares these with a plain calculation in Python.
 - That the whole report, with all its tests together, accuses sound forecasts no more often than alpha, with or without `--windy`. This tries every reshuffling of small samples.

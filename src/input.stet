@@ -122,7 +122,7 @@ fn read_rows(text: Str, forecast_names: [Text]) -> Sample {
   }
 
   var airports = cases.map((name, its_cases) => Airport { name, cases: its_cases })
-  airports.sort_by(airport => airport.name[..])
+  airports.sort_by(airport => (without_accents(airport.name), airport.name[..]))
   forecast_columns: List<Text> = columns.forecasts.map(column => copy reader.names[column])
   Sample { forecast_columns, airports, left_out }
 }
@@ -150,6 +150,16 @@ fn plain_name(typed: Str) -> Text {
   }
 
   unicode.name_key(unicode.words(visible).join(" "))
+}
+
+// Accents are the marks that belong to no one script. A letter such as Ø has none to take off.
+fn without_accents(name: Str) -> Text {
+  var bare = ""
+  for char in unicode.nfd(name).chars {
+    if unicode.script(char) is not :inherited { bare.push_char(char) }
+  }
+
+  unicode.nfc(bare)
 }
 
 fn find_columns(names: [Text], forecast_names: [Text], line: Int) -> Columns {
