@@ -1,7 +1,7 @@
 # Notes
 
 ## Open questions about the spec
-1. **With `--windy`, is it right that a case is judged when only a forecast was windy?** The ticket says that a windy observation is judged, and none of its cases has a light one beside a windy forecast. Such a case is judged, since setting it aside would break rule 5. Days that are picked by their observed wind lean high even if the forecasts are sound: in 400 simulated seasons of sound forecasts, that gave a false alarm in 363 at an alpha of 0.05, and picking by any wind gave 16.
+None.
 
 ## Rules that must always hold
 1. Each case weighs exactly one, shared equally among the ranks that the wind ties for.
