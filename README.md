@@ -109,6 +109,7 @@ The proofs cover the calculation, for every input on which it finishes. Reading 
   - The two for extremes are exact if no more than ten of a case's values are the same.
 - **Found.** Every airport gets all four tests, at a threshold of alpha over four tests an airport. A fault is declared only if its exact chance passes that, and always if its chance passes and isn't a bound. A test says `can't tell` only if no choice of observed winds would have passed, and `no` only if some choice would have.
 - **False alarms.** Of all the ways of choosing the observed winds, the share that would pass any one test is at most the threshold. The odds are the same whichever of a case's values was the observed one. **This limits false alarms only if the cases are independent, which the program checks only by its caution on dates.** Rows that share an observed wind, such as one day at several lead times, aren't.
+- **The caution.** Its count is exactly the number of cases whose date equals another's, and is above zero just when two of them have the same date. A missing date matches nothing. Reading the dates, and printing the line for each airport's judged cases, are only tested.
 - **Rounding.** A chance is rounded to the nearest three digits, and a bound is rounded up.
 - **With `--windy`.**
   - Each airport keeps just its cases that have a wind at or above the limit, observed or forecast. So no case whose observed wind is windy is set aside.
