@@ -143,7 +143,6 @@ pub fn run_test(fault: Fault, cases: [Case]) -> Test {
   proof gains_count_scores(draws, rows, seen, lead, seen_total(fault, cases).minus(lead))
   proof usual_samples_have_small_scale(fault, cases, draws)
   proof ways_are_totals(draws, rows)
-  proof shift_keeps_best_ways(draws, rows, seen)
   proof tails.best_ways_are_smallest_tail(rows, seen_total(fault, cases))
   proof odds.tail_is_not_empty(draws, 0, 1)
   Test {
