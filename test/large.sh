@@ -101,3 +101,20 @@ timeout 50 "$PROGRAM" --windy 20 in > out
 expect_line '^Set aside: EGLL, 200,000 light cases$'
 expect_line '^EGLL: the forecasts look biased low$'
 expect_line '^  7 cases$'
+
+# Very many airports are put in order, and a quote that's left open after them all is found.
+{
+  echo "airport,date,observed,f1"
+  seq -f 'Ávila %g,"May 1, 2026",7.0,6.0' 200000
+  echo "Zaragoza,1 May,7,6"
+  echo "Vigo,1 May,40,35"
+} > in
+timeout 50 "$PROGRAM" --windy 20 in > out
+test "$(grep -c '^Set aside: ' out)" = 200001
+test "$(grep '^Set aside: ' out | tail -n 1)" = 'Set aside: ZARAGOZA, 1 light case'
+
+printf 'EGPB,",30\nEGPH,",5,12\n' >> in
+code=0
+timeout 50 "$PROGRAM" in > out 2>&1 || code=$?
+test "$code" = 1
+expect_line "^windrank: line 200004: a quote isn't closed on its line$"
