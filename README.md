@@ -59,7 +59,7 @@ If some of an airport's judged cases share a date, this line comes under its cou
 
       Caution: 4 cases share a date with another, which makes a false alarm likelier.
 
-Dates are compared as for repeated cases. A missing date matches nothing, and rows that are left out or set aside play no part. **Only the `date` column is looked at, as text, so cases may depend on each other and get no caution.** That's so if one day is written as both `1 May` and `01 May`, if the cell has the hour too, or if the column has another name.
+Dates are compared as for repeated cases. A missing date matches nothing, and rows that are left out or set aside play no part. **Only the `date` column is looked at, as text, so cases may depend on each other and get no caution.** That's so if one day is written as both `1 May` and `01 May`, if its cells have different hours in them, or if the column has another name.
 
 Airports are in alphabetical order, as if their accents were taken off, though names that differ in an accent stay separate airports. Languages differ on letters that aren't a plain one with an accent added, such as Ø and Þ, so those come after Z.
 
