@@ -9,6 +9,13 @@ const small_file = """
   BIKF,,20,22,25
   """
 
+// This is written out, and not taken from the report's module, so that a change there is noticed.
+const cant_tell_note = """
+  "can't tell": even the most one-sided ranks in these cases would not pass the threshold, so the
+  fault isn't ruled out. That takes more cases or fewer ties, and for "too narrow" and "too wide",
+  at least two forecasts in a case.
+  """
+
 fn with_tool(scene: fn()) {
   scenarios.run(main, autostart: false, files: [("small.csv", small_file)], scene)
 }
@@ -34,9 +41,7 @@ test "a report shows shared ties, missing forecasts and rows that were left out"
       too narrow   lands at the extremes  77.8%     66.7%  0.500   can't tell
       too wide     avoids the extremes    22.2%     33.3%  0.875   can't tell
 
-    "can't tell": even the most one-sided ranks in these cases would not pass the threshold, so the
-    fault isn't ruled out. That takes more cases or fewer ties, and for "too narrow" and "too wide",
-    at least two forecasts in a case.
+    {cant_tell_note}
 
     """
   with_tool(() => {
@@ -172,9 +177,7 @@ test "--forecasts picks the forecasts out of an export" with scenarios {
       too narrow   lands at the extremes  33.3%     55.6%  0.917   can't tell
       too wide     avoids the extremes    66.7%     44.4%  0.417   can't tell
 
-    "can't tell": even the most one-sided ranks in these cases would not pass the threshold, so the
-    fault isn't ruled out. That takes more cases or fewer ties, and for "too narrow" and "too wide",
-    at least two forecasts in a case.
+    {cant_tell_note}
 
     """
   with_tool(() => {
@@ -323,9 +326,7 @@ test "a row that's left out, or has no reference cell filled in, repeats nothing
       too narrow   lands at the extremes    0.0%     66.7%  1.00    can't tell
       too wide     avoids the extremes    100.0%     33.3%  0.333   can't tell
 
-    "can't tell": even the most one-sided ranks in these cases would not pass the threshold, so the
-    fault isn't ruled out. That takes more cases or fewer ties, and for "too narrow" and "too wide",
-    at least two forecasts in a case.
+    {cant_tell_note}
 
     """
   with_tool(() => {
@@ -369,9 +370,7 @@ test "winds up to 250 knots are ranked, and equal rows with no reference count" 
       too narrow   lands at the extremes  83.3%     66.7%  0.444   can't tell
       too wide     avoids the extremes    16.7%     33.3%  0.852   can't tell
 
-    "can't tell": even the most one-sided ranks in these cases would not pass the threshold, so the
-    fault isn't ruled out. That takes more cases or fewer ties, and for "too narrow" and "too wide",
-    at least two forecasts in a case.
+    {cant_tell_note}
 
     """
   with_tool(() => {
@@ -680,9 +679,7 @@ test "the estimate is tried even if no bias is between the limits" with scenario
       too narrow  lands at the extremes  83.3%     66.7%  0.000152  YES
       too wide    avoids the extremes    16.7%     33.3%  1.00      can't tell
 
-    "can't tell": even the most one-sided ranks in these cases would not pass the threshold, so the
-    fault isn't ruled out. That takes more cases or fewer ties, and for "too narrow" and "too wide",
-    at least two forecasts in a case.
+    {cant_tell_note}
 
     """
   with_tool(() => {
@@ -776,9 +773,7 @@ test "with --bias, each airport has its own limits, at the whole report's thresh
       too narrow  lands at the extremes  66.7%     66.7%  1.00    can't tell
       too wide    avoids the extremes    33.3%     33.3%  1.00    can't tell
 
-    "can't tell": even the most one-sided ranks in these cases would not pass the threshold, so the
-    fault isn't ruled out. That takes more cases or fewer ties, and for "too narrow" and "too wide",
-    at least two forecasts in a case.
+    {cant_tell_note}
 
     """
   with_tool(() => {
@@ -827,9 +822,7 @@ test "--windy judges a wind at the limit, and sets the lighter cases aside" with
       too narrow   lands at the extremes  37.5%     54.2%  0.833   can't tell
       too wide     avoids the extremes    62.5%     45.8%  0.333   can't tell
 
-    "can't tell": even the most one-sided ranks in these cases would not pass the threshold, so the
-    fault isn't ruled out. That takes more cases or fewer ties, and for "too narrow" and "too wide",
-    at least two forecasts in a case.
+    {cant_tell_note}
 
     """
   with_tool(() => {
@@ -893,9 +886,7 @@ test "an airport with no windy case gets no tests, and a row that's left out is 
       too narrow   lands at the extremes  100.0%     50.0%  0.125   can't tell
       too wide     avoids the extremes      0.0%     50.0%  1.00    can't tell
 
-    "can't tell": even the most one-sided ranks in these cases would not pass the threshold, so the
-    fault isn't ruled out. That takes more cases or fewer ties, and for "too narrow" and "too wide",
-    at least two forecasts in a case.
+    {cant_tell_note}
 
     """
   with_tool(() => {
@@ -980,9 +971,7 @@ test "with --windy, an airport with no light case gets no line" with scenarios {
       too narrow   lands at the extremes  50.0%     50.0%  0.688   can't tell
       too wide     avoids the extremes    50.0%     50.0%  0.688   can't tell
 
-    "can't tell": even the most one-sided ranks in these cases would not pass the threshold, so the
-    fault isn't ruled out. That takes more cases or fewer ties, and for "too narrow" and "too wide",
-    at least two forecasts in a case.
+    {cant_tell_note}
 
     """
   with_tool(() => {
@@ -1122,9 +1111,7 @@ test "judged cases that share a date get a caution, and no other rows count" wit
       too narrow   lands at the extremes    0.0%     66.7%  1.00    can't tell
       too wide     avoids the extremes    100.0%     33.3%  0.111   can't tell
 
-    "can't tell": even the most one-sided ranks in these cases would not pass the threshold, so the
-    fault isn't ruled out. That takes more cases or fewer ties, and for "too narrow" and "too wide",
-    at least two forecasts in a case.
+    {cant_tell_note}
 
     """
   with_tool(() => {
@@ -1217,9 +1204,7 @@ test "a name that ends in a digit doesn't take longer numbers" with scenarios {
       too narrow   lands at the extremes  25.0%     45.0%  0.850   can't tell
       too wide     avoids the extremes    75.0%     55.0%  0.450   can't tell
 
-    "can't tell": even the most one-sided ranks in these cases would not pass the threshold, so the
-    fault isn't ruled out. That takes more cases or fewer ties, and for "too narrow" and "too wide",
-    at least two forecasts in a case.
+    {cant_tell_note}
 
     """
   with_tool(() => {
@@ -1252,9 +1237,7 @@ test "winds may end in a point and zeros, but dates are still compared as text" 
       too narrow   lands at the extremes  83.3%     77.8%  0.667   can't tell
       too wide     avoids the extremes    16.7%     22.2%  0.778   can't tell
 
-    "can't tell": even the most one-sided ranks in these cases would not pass the threshold, so the
-    fault isn't ruled out. That takes more cases or fewer ties, and for "too narrow" and "too wide",
-    at least two forecasts in a case.
+    {cant_tell_note}
 
     """
   with_tool(() => {
@@ -1311,9 +1294,7 @@ test "accents don't move an airport, whether it's judged or set aside" with scen
       too narrow   lands at the extremes  100.0%    100.0%  1.00    can't tell
       too wide     avoids the extremes      0.0%      0.0%  1.00    can't tell
 
-    "can't tell": even the most one-sided ranks in these cases would not pass the threshold, so the
-    fault isn't ruled out. That takes more cases or fewer ties, and for "too narrow" and "too wide",
-    at least two forecasts in a case.
+    {cant_tell_note}
 
     """
   with_tool(() => {
