@@ -1,6 +1,6 @@
-// These tests run the real main on a simulated machine. Those here are of --help, --alpha and the
-// streams. The others are in command/, with a file for each subject.
-import server/scenarios { run_command, start_command }
+// These tests run the real main on a simulated machine. Those here are of --help, --alpha, the
+// command line and the streams. The others are in command/, with a file for each subject.
+import server/scenarios { CommandResult, run_command, start_command }
 
 pub const small_file = """
   airport,observed,f1,f2,f3
@@ -64,6 +64,84 @@ test "faults are declared at the user's threshold" with scenarios {
 
     refused = run_command("--alpha={each("0", "1", "-0.1", "5%", "0.0000000001")}", input: gale)
     expect refused.exit_code == 2 and refused.stdout == "" and refused.stderr.contains("--alpha")
+  })
+}
+
+test "a fault is declared if its chance equals the threshold" with scenarios {
+  file = """
+    airport,observed,f1
+    EGLL,9,5
+    EGLL,10,6
+    EGLL,11,7
+    EGLL,12,8
+    EGLL,13,9
+    EGLL,14,10
+    """
+  expected = """
+    Forecasts: f1
+    Threshold: 0.0625 / 4 tests = 0.0156
+
+    EGLL: the forecasts look biased low
+      6 cases
+
+      Rank  Weight
+         1    0.00
+         2    6.00  ########################################
+
+      Fault        The wind                 Seen  Expected  Chance  Found
+      biased low   leans high              75.0%     50.0%  0.0156  YES
+      biased high  leans low               25.0%     50.0%  1.00    no
+      too narrow   lands at the extremes  100.0%    100.0%  1.00    can't tell
+      too wide     avoids the extremes      0.0%      0.0%  1.00    can't tell
+
+    {cant_tell_note}
+
+    """
+  with_tool(() => {
+    expect run_command("--alpha 0.0625", input: file) == CommandResult { stdout: expected }
+  })
+}
+
+test "of an option that's given twice, the last is used" with scenarios {
+  file = """
+    airport,date,observed,f1,m1,m2
+    EGLL,1 May,12,30,10,14
+    EGLL,2 May,4,30,5,6
+    EGLL,3 May,9,30,8,10
+    """
+  expected = """
+    Forecasts: m1, m2
+    Threshold: 0.05 / 4 tests = 0.0125
+    Windy: 10 kt or more
+    Set aside: EGLL, 1 light case
+
+    EGLL: too little evidence to test
+      2 cases
+
+      Rank  Weight
+         1    0.00
+         2    2.00  ########################################
+         3    0.00
+
+      Fault        The wind                 Seen  Expected  Chance  Found
+      biased low   leans high              50.0%     50.0%  0.667   can't tell
+      biased high  leans low               50.0%     50.0%  0.667   can't tell
+      too narrow   lands at the extremes    0.0%     66.7%  1.00    can't tell
+      too wide     avoids the extremes    100.0%     33.3%  0.111   can't tell
+
+    {cant_tell_note}
+
+    """
+  with_tool(() => {
+    expect run_command("--windy 20 --forecasts f --windy 10 --forecasts m -", input: file)
+      == CommandResult { stdout: expected }
+  })
+}
+
+test "a file that's missing isn't replaced by standard input" with scenarios {
+  with_tool(() => {
+    expect run_command("winds.csv", input: "airport,observed,f1\nEGLL,7,6\n")
+      == CommandResult { exit_code: 2, stderr: "windrank: \"winds.csv\": no such file or folder\n" }
   })
 }
 

@@ -1,4 +1,4 @@
-// The files that are refused, and then the winds that are read.
+// The files that are refused, and then those that are read.
 import server/scenarios { CommandResult, run_command }
 import ../main { cant_tell_note, with_tool }
 
@@ -142,5 +142,36 @@ test "winds may end in a point and zeros, but dates are still compared as text" 
     """
   with_tool(() => {
     expect run_command("", input: file) == CommandResult { stdout: expected }
+  })
+}
+
+test "a file is read as a spreadsheet saves it, with its columns in any order" with scenarios {
+  file = "\u{feff}Time, Observed ,F2,Airport,F1\r\n06Z,5,4,lfpg,6\r\n\r\n12Z,NA,1, EGLL,2\r\n"
+    + "12Z,9, 8,\"LFPG\",9\r\n18Z,0,0,LFPG,m\r\n"
+  expected = """
+    Forecasts: f2, f1
+    Threshold: 0.05 / 4 tests = 0.0125
+    Left out: line 4, EGLL, has no observed wind
+
+    LFPG: too little evidence to test
+      3 cases, 1 with missing forecasts
+
+      Rank  Weight
+         1    0.33  #######
+         2    1.83  ########################################
+         3    0.83  ##################
+
+      Fault        The wind                Seen  Expected  Chance  Found
+      biased low   leans high             55.6%     50.0%  0.444   can't tell
+      biased high  leans low              44.4%     50.0%  0.778   can't tell
+      too narrow   lands at the extremes  50.0%     77.8%  1.00    can't tell
+      too wide     avoids the extremes    50.0%     22.2%  0.222   can't tell
+
+    {cant_tell_note}
+
+    """
+  with_tool(() => {
+    scenarios.write_file("saved/winds.csv", file)
+    expect run_command("saved/winds.csv") == CommandResult { stdout: expected }
   })
 }

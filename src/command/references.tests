@@ -18,6 +18,16 @@ test "a repeated case is refused, with both of its lines" with scenarios {
   })
 }
 
+test "a forecast's column that isn't ranked is a reference column" with scenarios {
+  file = "airport,observed,f1,f2,f10\nEGLL,7,5,6,9\nEGLL,12,10,11,9\n"
+  with_tool(() => {
+    expect run_command("--forecasts f1,f2", input: file) == CommandResult {
+      exit_code: 1,
+      stderr: "windrank: line 3: this case has the same airport and reference cells as line 2\n",
+    }
+  })
+}
+
 test "a row that's left out, or has no reference cell filled in, repeats nothing" with scenarios {
   file = """
     airport,date,observed,f1,f2
@@ -124,6 +134,54 @@ test "judged cases that share a date get a caution, and no other rows count" wit
   with_tool(() => {
     expect run_command("--forecasts f --windy 20", input: file)
       == CommandResult { stdout: expected }
+  })
+}
+
+test "with --bias, the caution comes once, under the count of cases" with scenarios {
+  file = """
+    airport,date,time,observed,f1,f2,f3
+    EGPH,1 May,00Z,14,9,11,12
+    EGPH,1 May,12Z,11,6,8,9
+    EGPH,2 May,00Z,10,7,9,9
+    EGPH,3 May,00Z,13,8,9,11
+    EGPH,4 May,00Z,14,9,13,10
+    EGPH,5 May,00Z,8,5,3,6
+    EGPH,5 May,12Z,10,5,8,6
+    EGPH,6 May,00Z,12,6,,7
+    """
+  expected = """
+    Forecasts: f1, f2, f3
+    Threshold: 0.05 / 4 tests = 0.0125
+
+    EGPH: the forecasts look biased low
+      8 cases, 1 with missing forecasts
+      Caution: 4 cases share a date with another, which makes a false alarm likelier.
+
+      Rank  Weight
+         1    0.00
+         2    0.00
+         3    0.25  #
+         4    7.75  ########################################
+
+      Fault        The wind     Seen  Expected  Chance   Found
+      biased low   leans high  87.0%     50.0%  2.03e-5  YES
+      biased high  leans low   13.0%     50.0%  1.00     no
+
+      Bias: -4 kt (above -5, below -1). With it taken out:
+
+      Rank  Weight
+         1    1.00  #########
+         2    4.50  ########################################
+         3    1.75  ################
+         4    0.75  #######
+
+      Fault       The wind                Seen  Expected  Chance  Found
+      too narrow  lands at the extremes  25.0%     52.1%  0.995   no
+      too wide    avoids the extremes    75.0%     47.9%  0.352   no
+
+    """
+  with_tool(() => {
+    expect run_command("--bias", input: file) == CommandResult { stdout: expected }
   })
 }
 

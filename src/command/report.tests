@@ -43,6 +43,56 @@ test "an all-clear says if some faults couldn't have been found" with scenarios 
   })
 }
 
+test "a report with a bound has all three notes, in order" with scenarios {
+  // The numbers of ranks are primes, whose common denominator is too large to count in.
+  names = List.filled_by(60, at => "f{at + 1}")
+  var file = "airport,observed,{names.join(",")}\n"
+  for count in [10, 12, 16, 18, 22, 28, 30, 36, 40, 42, 46, 52, 58, 60] {
+    file.add("EGLL,6,4,6{",5".repeat(count - 2)}{",".repeat(60 - count)}\n")
+  }
+
+  empty_ranks = List.filled_by(49, at => "{"{at + 1}".pad_start(6)}    0.00")
+  expected = """
+    Forecasts: {names.join(", ")}
+    Threshold: 0.05 / 4 tests = 0.0125
+
+    EGLL: the forecasts look biased low and too narrow
+      14 cases, 13 with missing forecasts
+
+      Rank  Weight
+    {empty_ranks.join("\n")}
+        50    0.01
+        51    0.09  #
+        52    0.13  #
+        53    0.20  ##
+        54    0.22  ##
+        55    0.40  ####
+        56    0.55  ######
+        57    0.73  #######
+        58    1.25  #############
+        59    2.49  #########################
+        60    3.97  ########################################
+        61    3.97  ########################################
+
+      Fault        The wind                Seen  Expected  Chance            Found
+      biased low   leans high             96.2%     50.0%  at most 2.94e-17  YES
+      biased high  leans low               3.8%     50.0%  at most 1.00      no
+      too narrow   lands at the extremes  50.0%      7.7%  9.18e-7           YES
+      too wide     avoids the extremes    50.0%     92.3%  1.00              can't tell
+
+    {cant_tell_note}
+
+    "at most": the cases have too many different sizes or ties to count exactly. The exact chance is
+    no greater than this, so a fault that was found stands, but a very close one may be missed.
+
+    "too narrow" beside a bias may be due to the bias alone. Use --bias to tell them apart.
+
+    """
+  with_tool(() => {
+    expect run_command("", input: file) == CommandResult { stdout: expected }
+  })
+}
+
 test "accents don't move an airport, whether it's judged or set aside" with scenarios {
   file = """
     airport,observed,f1

@@ -151,10 +151,12 @@ test "an airport with no windy case gets no tests, and a row that's left out is 
 }
 
 test "a file with no windy case gets no report" with scenarios {
+  no_case = ", since no row has both an observed wind and a forecast"
   (knots, file, reason) = each(
     (40, gusty_file, ": none has a wind of 40 kt or more"),
     (250, "airport,observed,f1\nX,249,249\nY,250,", ": none has a wind of 250 kt or more"),
-    (20, "airport,observed,f1\nX,30,", ", since no row has both an observed wind and a forecast"),
+    (20, "airport,observed,f1\nX,30,", no_case),
+    (20, "airport,observed,f1\nEGLL,30,\nEGLL,,30\n", no_case),
   )
   with_tool(() => {
     expect run_command("--windy {knots}", input: file)
