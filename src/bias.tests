@@ -1,4 +1,4 @@
-import ./faults { SmallCase }
+import ./helpers { SmallCase, case_of }
 
 test "a bias is taken out of the stronger side, and a wind stops at calm" {
   cases = [Case { observed: 2, forecasts: [1, 9] }, Case { observed: 250, forecasts: [3] }]
@@ -33,7 +33,7 @@ test "no bias leans less than the estimate, nor as little and nearer to zero" (
   first: SmallCase,
   others: List<SmallCase>,
 ) {
-  cases = ([first] + others.first_items(5)).map(small => faults.case_of(small, 5))
+  cases = ([first] + others.first_items(5)).map(small => case_of(small, 5))
   best = estimate(cases)
   for other in -250..=250 {
     expect other == best

@@ -1,9 +1,9 @@
-import ./faults { SmallCase }
+import ./helpers { SmallCase, case_of }
 import ./input { Airport }
 import ./verdict { Outcome }
 
 type Percent = Int where 1 <= it <= 99
-type SmallBias = Int where -4 <= it <= 4
+type SmallBias = Int where -5 <= it <= 5
 
 test "the larger chance keeps its own mark, and an exact one wins a tie" {
   exact = Chance { value: Fraction(1, 2), is_exact: true }
@@ -39,14 +39,14 @@ test "the findings for spread are those of testing every bias that's tried" (
   others: List<SmallCase>,
   percent: Percent,
 ) {
-  kinds = ([first] + others.first_items(3)).map(small => faults.case_of(small, 3))
+  kinds = ([first] + others.first_items(3)).map(small => case_of(small, 3))
   cases = List.filled(each(1, 4), kinds).join([])
   plain = verdict.judge([Airport { name: "X", cases }], verdict.Alpha.units(percent * 10_000_000))
   judged = apply(plain).airports[0]
   found = judged.correction else panic("every airport gets a correction")
 
-  // No wind is above 3, so a larger bias is the same as one of these.
-  near: List<Bias> = List.filled_by(9, index => index - 4)
+  // No wind is above 4, so a larger bias is the same as one of these.
+  near: List<Bias> = List.filled_by(11, index => index - 5)
   biases = [found.estimate] + near.filter(knots => found.limits.allow(knots))
   for finding in judged.findings[2..] {
     fault = finding.test.fault
@@ -71,7 +71,7 @@ test "an airport has a fault with its bias taken out just if it had one before" 
   others: List<SmallCase>,
   percent: Percent,
 ) {
-  kinds = ([first] + others.first_items(3)).map(small => faults.case_of(small, 3))
+  kinds = ([first] + others.first_items(3)).map(small => case_of(small, 3))
   cases = List.filled(each(1, 3, 6), kinds).join([])
   plain = verdict.judge([Airport { name: "X", cases }], verdict.Alpha.units(percent * 10_000_000))
   expect has_fault(apply(plain).airports[0]) == has_fault(plain.airports[0])
@@ -99,7 +99,7 @@ test "a true bias is missed, or a sound spread accused, no more often than the u
   set_time_limit(120s)
 
   alpha = verdict.Alpha.units(percent * 10_000_000)
-  samples = verdict.reshuffled([three.0, three.1, three.2].map(small => faults.case_of(small, 2)))
+  samples = verdict.reshuffled([three.0, three.1, three.2].map(small => case_of(small, 2)))
   wronged = samples.count(sound => {
     cases = sound.map(case => biased(case, knots, keeps_calms))
     judged = apply(verdict.judge([Airport { name: "X", cases }], alpha)).airports[0]

@@ -1,16 +1,5 @@
 import big { Integer }
-
-pub type LightWind = Int where 0 <= it <= 3  // So few speeds make ties common.
-
-// An observed wind, a forecast and any further forecasts.
-pub type SmallCase = (LightWind, LightWind, List<LightWind>)
-
-pub fn case_of(small: SmallCase, max_forecasts: Int) -> Case {
-  (observed, first, others) = small
-  var forecasts: List<ranks.Knots> = [first]
-  for other in others.first_items(max_forecasts - 1) { forecasts.push(other) }
-  Case { observed, forecasts }
-}
+import ./helpers { SmallCase, case_of }
 
 fn has_chance(fault: Fault, cases: [Case], expected: Fraction) -> Bool {
   chance = run_test(fault, cases).chance

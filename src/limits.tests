@@ -1,4 +1,4 @@
-import ./faults { SmallCase }
+import ./helpers { SmallCase, case_of }
 import ./verdict
 
 type Percent = Int where 1 <= it <= 24  // With four tests, a threshold is below a quarter.
@@ -58,7 +58,7 @@ test "the limits are those of testing every bias" (
   others: List<SmallCase>,
   percent: Percent,
 ) {
-  cases = ([first] + others.first_items(5)).map(small => faults.case_of(small, 3))
+  cases = ([first] + others.first_items(5)).map(small => case_of(small, 3))
   threshold = Fraction(percent, 100)
   rising: List<Bias> = List.filled_by(501, index => index - 250)
   expect find(cases, threshold) == Limits {

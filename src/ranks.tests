@@ -1,11 +1,6 @@
-type LightWind = Int where 0 <= it <= 4  // So few speeds make ties common.
-type Bins = Int where 1 <= it <= 60
+import ./helpers { SmallCase, case_of }
 
-fn case_of(observed: LightWind, first: LightWind, others: [LightWind]) -> Case {
-  var forecasts: List<Knots> = [first]
-  for other in others.first_items(9) { forecasts.push(other) }
-  Case { observed, forecasts }
-}
+type Bins = Int where 1 <= it <= 60
 
 test "a wind is placed among unsorted forecasts" {
   forecasts: List<Knots> = [12, 8, 10, 10]
@@ -28,13 +23,8 @@ test "a case with fewer ranks is stretched over the bins" {
   expect Place { below: 1, tied: 1, ranks: 2 }.spread(5) == [0, 0, 1, 2, 2]
 }
 
-test "sound forecasts fill every bin equally" (
-  observed: LightWind,
-  first: LightWind,
-  others: List<LightWind>,
-  bins: Bins,
-) {
-  places = case_of(observed, first, others).possible_places()
+test "sound forecasts fill every bin equally" (small: SmallCase, bins: Bins) {
+  places = case_of(small, 10).possible_places()
 
   common = 27_720  // Every number of ties up to 11 divides this.
   for bin in 0..bins {
@@ -43,10 +33,8 @@ test "sound forecasts fill every bin equally" (
   }
 }
 
-test "a histogram weighs exactly as much as its cases" (
-  rows: List<(LightWind, LightWind, List<LightWind>)>,
-) {
-  cases = rows.map(((observed, first, others)) => case_of(observed, first, others))
+test "a histogram weighs exactly as much as its cases" (rows: List<SmallCase>) {
+  cases = rows.map(small => case_of(small, 10))
   total = fraction.sum(histogram(cases))
   expect total.equals(Fraction(cases.size))
 }

@@ -1,4 +1,4 @@
-import ./faults { SmallCase }
+import ./helpers { SmallCase, case_of }
 import ./input { Airport }
 import ./limits { Limits }
 
@@ -37,7 +37,7 @@ test "someone with one forecast is told that it takes two to test the width" {
 }
 
 test "doing what the note advises lets every test tell" (small: SmallCase) {
-  var case = faults.case_of(small, 4), count = 1
+  var case = case_of(small, 4), count = 1
   advice = report_on([case]).replace("\n", " ")
   if advice.contains("two forecasts") and case.forecasts.size < 2 { case.forecasts.push(0) }
   if advice.contains("fewer ties") {

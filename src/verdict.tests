@@ -1,4 +1,4 @@
-import ./faults { SmallCase }
+import ./helpers { SmallCase, case_of }
 import ./ranks { Case }
 
 type Percent = Int where 1 <= it <= 99
@@ -59,8 +59,7 @@ test "sound forecasts are accused no more often than the user allowed" (
   is_split: Bool,
 ) {
   alpha = Alpha.units(percent * 10_000_000)
-  samples =
-    reshuffled(([pair.0, pair.1] + others.first_items(1)).map(small => faults.case_of(small, 3)))
+  samples = reshuffled(([pair.0, pair.1] + others.first_items(1)).map(small => case_of(small, 3)))
   accused = samples.count(cases => {
     groups = cases.chunks(if is_split { 2 } else { 3 })
     verdict = judge(groups.map(group => Airport { name: "X", cases: group }), alpha)
@@ -76,7 +75,7 @@ test "a test can't tell just when no reshuffling would declare its fault" (
   percent: Percent,
 ) {
   threshold = Fraction(percent, 100)
-  cases = ([first] + others.first_items(2)).map(small => faults.case_of(small, 3))
+  cases = ([first] + others.first_items(2)).map(small => case_of(small, 3))
   for fault in Fault.all {
     can_declare = reshuffled(cases).any(sample => {
       outcome_of(faults.run_test(fault, sample), threshold) is :declared
