@@ -1,8 +1,7 @@
-import ./helpers { SmallCase, case_of }
+import ./helpers { Percent, SmallCase, alpha_of, case_of, dozen_each }
 import ./input { Airport }
 import ./verdict { Outcome }
 
-type Percent = Int where 1 <= it <= 99
 type SmallBias = Int where -5 <= it <= 5
 
 test "the larger chance keeps its own mark, and an exact one wins a tie" {
@@ -13,10 +12,8 @@ test "the larger chance keeps its own mark, and an exact one wins a tie" {
   expect larger(exact, bound) == expected and larger(bound, exact) == expected
 }
 
-// Returns twelve cases for each of these winds, all with the same forecasts.
 fn outcomes_with(winds: [ranks.Knots]) -> List<Outcome> {
-  forecasts: List<ranks.Knots> = [10, 14, 18, 22]
-  cases = winds.flat_map(observed => List.filled(12, Case { observed, forecasts }))
+  cases = dozen_each(winds, forecasts: [10, 14, 18, 22])
   judged = apply(verdict.judge([Airport { name: "X", cases }], 0.05))
   judged.airports[0].findings.map(finding => finding.outcome)
 }
@@ -41,7 +38,7 @@ test "the findings for spread are those of testing every bias that's tried" (
 ) {
   kinds = ([first] + others.first_items(3)).map(small => case_of(small, 3))
   cases = List.filled(each(1, 4), kinds).join([])
-  plain = verdict.judge([Airport { name: "X", cases }], verdict.Alpha.units(percent * 10_000_000))
+  plain = verdict.judge([Airport { name: "X", cases }], alpha_of(percent))
   judged = apply(plain).airports[0]
   found = judged.correction else panic("every airport gets a correction")
 
@@ -73,7 +70,7 @@ test "an airport has a fault with its bias taken out just if it had one before" 
 ) {
   kinds = ([first] + others.first_items(3)).map(small => case_of(small, 3))
   cases = List.filled(each(1, 3, 6), kinds).join([])
-  plain = verdict.judge([Airport { name: "X", cases }], verdict.Alpha.units(percent * 10_000_000))
+  plain = verdict.judge([Airport { name: "X", cases }], alpha_of(percent))
   expect has_fault(apply(plain).airports[0]) == has_fault(plain.airports[0])
 }
 
@@ -98,7 +95,7 @@ test "a true bias is missed, or a sound spread accused, no more often than the u
 ) {
   set_time_limit(120s)
 
-  alpha = verdict.Alpha.units(percent * 10_000_000)
+  alpha = alpha_of(percent)
   samples = verdict.reshuffled([three.0, three.1, three.2].map(small => case_of(small, 2)))
   wronged = samples.count(sound => {
     cases = sound.map(case => biased(case, knots, keeps_calms))

@@ -1,5 +1,6 @@
 // The cases and alphas that several modules' tests are built from.
 import ./ranks { Case, Knots }
+import ./verdict { Alpha }
 
 type LightWind = Int where 0 <= it <= 4  // So few speeds make ties common.
 
@@ -12,3 +13,12 @@ pub fn case_of(small: SmallCase, max_forecasts: Int) -> Case {
   for other in others.first_items(max_forecasts - 1) { forecasts.push(other) }
   Case { observed, forecasts }
 }
+
+// Returns twelve cases for each of these winds, all with the same forecasts.
+pub fn dozen_each(winds: [Knots], forecasts: [Knots] = [10, 12, 14, 16]) -> List<Case> {
+  winds.flat_map(observed => List.filled(12, Case { observed, forecasts }))
+}
+
+pub type Percent = Int where 1 <= it <= 99
+
+pub fn alpha_of(percent: Percent) -> Alpha { Alpha.units(percent * 10_000_000) }

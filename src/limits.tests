@@ -1,7 +1,8 @@
 import ./helpers { SmallCase, case_of }
 import ./verdict
 
-type Percent = Int where 1 <= it <= 24  // With four tests, a threshold is below a quarter.
+// With four tests, a threshold is below a quarter.
+type ThresholdPercent = Int where 1 <= it <= 24
 
 fn limits_of(case: Case, count: Int) -> Limits { find(List.filled(count, case), Fraction(1, 80)) }
 
@@ -56,7 +57,7 @@ fn model_limit(fault: Fault, biases: [Bias], cases: [Case], threshold: Fraction)
 test "the limits are those of testing every bias" (
   first: SmallCase,
   others: List<SmallCase>,
-  percent: Percent,
+  percent: ThresholdPercent,
 ) {
   cases = ([first] + others.first_items(5)).map(small => case_of(small, 3))
   threshold = Fraction(percent, 100)

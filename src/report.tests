@@ -1,4 +1,4 @@
-import ./helpers { SmallCase, case_of }
+import ./helpers { SmallCase, case_of, dozen_each }
 import ./input { Airport }
 import ./limits { Limits }
 
@@ -49,23 +49,19 @@ test "doing what the note advises lets every test tell" (small: SmallCase) {
   expect not report_on(List.filled(count, case)).contains("can't tell")
 }
 
-// Returns an airport with twelve cases for each of these winds, all with the same forecasts.
-fn airport_with(winds: [ranks.Knots]) -> Airport {
-  cases =
-    winds.flat_map(observed => List.filled(12, Case { observed, forecasts: [10, 12, 14, 16] }))
-  Airport { name: "X", cases }
-}
-
-fn advises_bias(airports: [Airport]) -> Bool {
+// Each list of winds is one airport's.
+fn advises_bias(winds: [List<ranks.Knots>]) -> Bool {
+  airports = winds.map(its_winds => Airport { name: "X", cases: dozen_each(its_winds) })
   sample = Sample { forecast_columns: ["a"], airports, left_out: [] }
   render(sample, verdict.judge(airports, 0.05)).ends_with(bias_note)
 }
 
 test "--bias is advised just if one airport has both a bias and \"too narrow\"" {
-  (biased, narrow) = (airport_with([15, 16]), airport_with([9, 17]))
+  biased: List<ranks.Knots> = [15, 16]
+  narrow: List<ranks.Knots> = [9, 17]
   expect not advises_bias([biased, narrow])
-  expect not advises_bias([airport_with([15])])  // This is biased low and too wide.
-  expect advises_bias([biased, airport_with([each(2, 25)]), narrow])
+  expect not advises_bias([[15]])  // This is biased low and too wide.
+  expect advises_bias([biased, [each(2, 25)], narrow])
 }
 
 test "the line for a bias signs all but zero, and omits an absent limit" {

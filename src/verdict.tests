@@ -1,24 +1,17 @@
-import ./helpers { SmallCase, case_of }
+import ./helpers { Percent, SmallCase, alpha_of, case_of, dozen_each }
 import ./ranks { Case }
-
-type Percent = Int where 1 <= it <= 99
 
 fn faults_of(cases: [Case], alpha: Alpha = 0.05) -> List<Fault> {
   judge([Airport { name: "X", cases }], alpha).airports[0].declared()
 }
 
-// Returns twelve cases for each of these winds, all with the same forecasts.
-fn cases_with(winds: [ranks.Knots]) -> List<Case> {
-  winds.flat_map(observed => List.filled(12, Case { observed, forecasts: [10, 12, 14, 16] }))
-}
-
 test "each fault is named for what's wrong with the forecasts" {
-  expect faults_of(cases_with([9, 11, 13, 15, 17])) == []
-  expect faults_of(cases_with([15, 16])) == [:biased_low]
-  expect faults_of(cases_with([10, 11])) == [:biased_high]
-  expect faults_of(cases_with([9, 17])) == [:too_narrow]
-  expect faults_of(cases_with([11, 15])) == [:too_wide]
-  expect faults_of(cases_with([25])) == [:biased_low, :too_narrow]
+  expect faults_of(dozen_each([9, 11, 13, 15, 17])) == []
+  expect faults_of(dozen_each([15, 16])) == [:biased_low]
+  expect faults_of(dozen_each([10, 11])) == [:biased_high]
+  expect faults_of(dozen_each([9, 17])) == [:too_narrow]
+  expect faults_of(dozen_each([11, 15])) == [:too_wide]
+  expect faults_of(dozen_each([25])) == [:biased_low, :too_narrow]
 }
 
 test "a chance that equals the threshold passes it" {
@@ -58,7 +51,7 @@ test "sound forecasts are accused no more often than the user allowed" (
   percent: Percent,
   is_split: Bool,
 ) {
-  alpha = Alpha.units(percent * 10_000_000)
+  alpha = alpha_of(percent)
   samples = reshuffled(([pair.0, pair.1] + others.first_items(1)).map(small => case_of(small, 3)))
   accused = samples.count(cases => {
     groups = cases.chunks(if is_split { 2 } else { 3 })

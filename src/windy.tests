@@ -1,8 +1,7 @@
-import ./helpers { SmallCase, case_of }
+import ./helpers { Percent, SmallCase, alpha_of, case_of }
 import ./verdict { Alpha }
 
 type LowLimit = Int where 1 <= it <= 4  // Small cases have winds on both sides of these.
-type Percent = Int where 1 <= it <= 99
 
 test "a case is windy if any of its winds reaches the limit" {
   expect is_windy(Case { observed: 20, forecasts: [5, 6] }, 20)
@@ -55,7 +54,7 @@ test "sound forecasts of windy cases are accused no more often than the user all
   is_split: Bool,
 ) {
   cases = ([pair.0, pair.1] + others.first_items(1)).map(small => case_of(small, 3))
-  alpha = Alpha.units(percent * 10_000_000)
+  alpha = alpha_of(percent)
   (accused, all) = false_alarms(cases, if is_split { 2 } else { 3 }, limit, alpha)
   expect accused * 100 <= percent * all
 }
