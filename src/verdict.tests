@@ -45,21 +45,33 @@ pub fn reshuffled(cases: [Case]) -> List<List<Case>> {
   samples
 }
 
+// Returns how many reshufflings of the cases have a fault declared, and how many there are in all.
+// Of each one's airports, just those that `keep` returns are judged.
+pub fn false_alarms(
+  cases: [Case],
+  per_airport: Int,
+  alpha: Alpha,
+  keep: fn([Airport]) -> List<Airport>,
+) -> (Int, Int) {
+  samples = reshuffled(cases)
+  accused = samples.count(sample => {
+    kept = keep(sample.chunks(per_airport).map(group => Airport { name: "X", cases: group }))
+    kept.size >= 1 and judge(kept, alpha).airports.any(airport => not airport.declared().is_empty())
+  })
+
+  (accused, samples.size)
+}
+
 test "sound forecasts are accused no more often than the user allowed" (
   pair: (SmallCase, SmallCase),
   others: List<SmallCase>,
   percent: Percent,
   is_split: Bool,
 ) {
-  alpha = alpha_of(percent)
-  samples = reshuffled(([pair.0, pair.1] + others.first_items(1)).map(small => case_of(small, 3)))
-  accused = samples.count(cases => {
-    groups = cases.chunks(if is_split { 2 } else { 3 })
-    verdict = judge(groups.map(group => Airport { name: "X", cases: group }), alpha)
-    verdict.airports.any(airport => not airport.declared().is_empty())
-  })
-
-  expect accused * 100 <= percent * samples.size
+  cases = ([pair.0, pair.1] + others.first_items(1)).map(small => case_of(small, 3))
+  per_airport = if is_split { 2 } else { 3 }
+  (accused, all) = false_alarms(cases, per_airport, alpha_of(percent), airports => copy airports)
+  expect accused * 100 <= percent * all
 }
 
 test "a test can't tell just when no reshuffling would declare its fault" (

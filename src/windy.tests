@@ -1,5 +1,5 @@
 import ./helpers { Percent, SmallCase, alpha_of, case_of }
-import ./verdict { Alpha }
+import ./verdict { false_alarms }
 
 type LowLimit = Int where 1 <= it <= 4  // Small cases have winds on both sides of these.
 
@@ -26,24 +26,14 @@ test "an airport is kept if it has a windy case, and counted if it has a light o
   }
 }
 
-// Returns how many reshufflings of the cases have a fault in their windy ones, and how many there
-// are in all.
-fn false_alarms(cases: [Case], per_airport: Int, limit: Limit, alpha: Alpha) -> (Int, Int) {
-  samples = verdict.reshuffled(cases)
-  accused = samples.count(shuffled => {
-    airports = shuffled.chunks(per_airport).map(group => Airport { name: "X", cases: group })
-    kept = select(Sample { forecast_columns: ["f"], airports, left_out: [] }, limit).airports
-    kept.size >= 1
-      and verdict.judge(kept, alpha).airports.any(airport => not airport.declared().is_empty())
-  })
-
-  (accused, samples.size)
+fn windy_part(airports: [Airport], limit: Limit) -> List<Airport> {
+  select(Sample { forecast_columns: ["f"], airports, left_out: [] }, limit).airports
 }
 
 // Picking these by the observed wind would accuse the 93 of 256 that keep five cases or more.
 test "sound forecasts that straddle the limit aren't accused of leaning" {
   cases = List.filled(8, Case { observed: 25, forecasts: [15] })
-  expect false_alarms(cases, 8, 20, 0.125) == (2, 256)
+  expect false_alarms(cases, 8, 0.125, airports => windy_part(airports, 20)) == (2, 256)
 }
 
 test "sound forecasts of windy cases are accused no more often than the user allowed" (
@@ -54,7 +44,8 @@ test "sound forecasts of windy cases are accused no more often than the user all
   is_split: Bool,
 ) {
   cases = ([pair.0, pair.1] + others.first_items(1)).map(small => case_of(small, 3))
-  alpha = alpha_of(percent)
-  (accused, all) = false_alarms(cases, if is_split { 2 } else { 3 }, limit, alpha)
+  per_airport = if is_split { 2 } else { 3 }
+  (accused, all) =
+    false_alarms(cases, per_airport, alpha_of(percent), airports => windy_part(airports, limit))
   expect accused * 100 <= percent * all
 }
