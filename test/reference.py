@@ -181,8 +181,8 @@ def windy_part(sample, knots):
     return kept, lines
 
 
-def check_report(sample, alpha="0.05", bounds=(), with_bias=False, windy=None):
-    """Mixes the airports' rows, with gaps in any column, and returns the words under Found."""
+def file_for(sample):
+    """Mixes the airports' rows, with gaps in any column. Returns the forecasts' names and the lines."""
     width = max(len(values) for cases in sample.values() for values in cases) - 1
     rows = ["GONE,5" + "," * width]  # An airport with no case doesn't tighten the threshold.
     for name, cases in sample.items():
@@ -191,69 +191,100 @@ def check_report(sample, alpha="0.05", bounds=(), with_bias=False, windy=None):
             rows.append(",".join([name, str(observed), *rng.sample(cells, width)]))
     rng.shuffle(rows)
     columns = [f"f{n}" for n in range(width)]
-    text = "\n".join([",".join(["airport", "observed", *columns]), *rows])
-    command = [os.environ["PROGRAM"], "--alpha", alpha] + ["--bias"] * with_bias
-    selection = []
-    if windy:
-        command += ["--windy", str(windy)]
-        sample, selection = windy_part(sample, windy)
+    return columns, [",".join(["airport", "observed", *columns]), *rows]
 
-    run = subprocess.run(command, input=text, capture_output=True, text=True)
-    report = run.stdout
-    if not sample:
-        assert (run.returncode, report) == (1, "") and "no case is windy" in run.stderr, run
+
+def run_program(lines, alpha, with_bias, windy):
+    options = ["--alpha", alpha] + ["--bias"] * with_bias + ["--windy", str(windy)] * bool(windy)
+    command = [os.environ["PROGRAM"], *options]
+    return subprocess.run(command, input="\n".join(lines), capture_output=True, text=True)
+
+
+# A report is read as `blocks`, which gives the lines of each of its paragraphs in turn.
+
+
+def check_introduction(blocks, columns, alpha, test_count, unjudged):
+    forecasts_line, threshold_line, *rest = next(blocks)
+    assert forecasts_line == "Forecasts: " + ", ".join(columns), forecasts_line
+    division, quotient = threshold_line.split(" = ")
+    assert division == f"Threshold: {alpha} / {test_count} tests", threshold_line
+    assert Fraction(quotient) == three_digits(Fraction(alpha) / test_count), threshold_line
+    assert rest == unjudged, rest
+
+
+def next_table(blocks):
+    return [re.split(r"  +", line.strip()) for line in next(blocks)]
+
+
+def check_tables(blocks, faults, tried, threshold, bounds, declared=()):
+    """Checks a histogram and the findings under it, and returns the words under Found."""
+    assert next_table(blocks) == [["Rank", "Weight"], *histogram_rows(tried[0])]
+    header, *findings = next_table(blocks)
+    assert header == ["Fault", "The wind", "Seen", "Expected", "Chance", "Found"], header
+    assert len(findings) == len(faults), findings
+    for row, fault in zip(findings, faults):
+        check_finding(row, fault, tried, threshold, fault in bounds, declared == [fault])
+    return [row[5] for row in findings]
+
+
+def check_tables_with_bias(blocks, title, cases, threshold, bounds):
+    declared = [fault for fault in FAULTS if word_for(fault, cases, threshold) == "YES"]
+    assert ("the forecasts look" in title) == bool(declared), title
+
+    leaning = check_tables(blocks, ["biased low", "biased high"], [cases], threshold, bounds)
+    line, tried = bias_of(cases, threshold)
+    assert (shown := next(blocks)) == [line], (line, shown)
+    return leaning + check_tables(blocks, ["too narrow", "too wide"], tried, threshold, bounds, declared)
+
+
+def check_airport(blocks, name, cases, width, threshold, bounds, with_bias):
+    """Returns the words under Found, in the order of FAULTS."""
+    title, size = next(blocks)
+    short = sum(len(values) <= width for values in cases)
+    count = f"  {len(cases)} case" + "s" * (len(cases) > 1)
+    assert size == count + (f", {short} with missing forecasts" if short else ""), size
+
+    cases = tuple(map(tuple, cases))
+    if with_bias:
+        found = check_tables_with_bias(blocks, title, cases, threshold, bounds)
+    else:
+        found = check_tables(blocks, FAULTS, [cases], threshold, bounds)
+    assert title == f"{name}: {headline(found)}", title
+    return found
+
+
+def check_notes(blocks, report, found_by_airport, bounds, with_bias, windy):
+    cant_tell = any("can't tell" in found for found in found_by_airport)
+    narrow = not with_bias and any("YES" in found[:2] and found[2] == "YES" for found in found_by_airport)
+    due = {"can't tell": cant_tell, "at most": bounds, "too narrow": narrow}
+    notes = [block[0].split('"')[1] for block in blocks]
+    assert notes == [note for note in due if due[note]], notes
+    assert ("--bias" in report) == (narrow and not windy), report
+
+
+def check_report(sample, alpha="0.05", bounds=(), with_bias=False, windy=None):
+    """Runs the program on the sample, checks all that it prints, and returns the words under Found."""
+    columns, lines = file_for(sample)
+    run = run_program(lines, alpha, with_bias, windy)
+    judged, selection = windy_part(sample, windy) if windy else (sample, [])
+    if not judged:
+        assert (run.returncode, run.stdout) == (1, "") and "no case is windy" in run.stderr, run
         return {"no report"}
 
     assert run.returncode == 0, run
-    blocks = iter(block.splitlines() for block in report.split("\n\n"))
+    blocks = iter(block.splitlines() for block in run.stdout.split("\n\n"))
+    test_count = 4 * len(judged)
+    gone = 1 + [line.split(",")[0] for line in lines].index("GONE")
+    unjudged = [*selection, f"Left out: line {gone}, GONE, has no forecasts"]
+    check_introduction(blocks, columns, alpha, test_count, unjudged)
 
-    def next_table():
-        return [re.split(r"  +", line.strip()) for line in next(blocks)]
-
-    threshold = Fraction(alpha) / (4 * len(sample))
-    forecasts_line, threshold_line, *unjudged = next(blocks)
-    assert forecasts_line == "Forecasts: " + ", ".join(columns), forecasts_line
-    division, quotient = threshold_line.split(" = ")
-    assert division == f"Threshold: {alpha} / {4 * len(sample)} tests", threshold_line
-    assert Fraction(quotient) == three_digits(threshold), threshold_line
-    gone = 2 + [row.split(",")[0] for row in rows].index("GONE")
-    assert unjudged == [*selection, f"Left out: line {gone}, GONE, has no forecasts"], unjudged
-
-    def check_tables(faults, tried, declared=()):
-        assert next_table() == [["Rank", "Weight"], *histogram_rows(tried[0])]
-        header, *findings = next_table()
-        assert header == ["Fault", "The wind", "Seen", "Expected", "Chance", "Found"], header
-        assert len(findings) == len(faults), findings
-        for row, fault in zip(findings, faults):
-            check_finding(row, fault, tried, threshold, fault in bounds, declared == [fault])
-        return [row[5] for row in findings]
-
-    words, advises_bias = set(), False
-    for name, cases in sorted(sample.items()):
-        title, size = next(blocks)
-        short = sum(len(values) <= width for values in cases)
-        count = f"  {len(cases)} case" + "s" * (len(cases) > 1)
-        assert size == count + (f", {short} with missing forecasts" if short else ""), size
-
-        plain = tuple(map(tuple, cases))
-        if with_bias:
-            found = check_tables(["biased low", "biased high"], [plain])
-            line, tried = bias_of(cases, threshold)
-            assert next(blocks) == [line], (line, report)
-            declared = [fault for fault in FAULTS if word_for(fault, plain, threshold) == "YES"]
-            found += check_tables(["too narrow", "too wide"], tried, declared)
-            assert ("the forecasts look" in title) == bool(declared), title
-        else:
-            found = check_tables(FAULTS, [plain])
-            advises_bias |= "YES" in found[:2] and found[2] == "YES"
-        assert title == f"{name}: {headline(found)}", title
-        words.update(found)
-
-    notes = [block[0].split('"')[1] for block in blocks]
-    due = {"can't tell": "can't tell" in words, "at most": bounds, "too narrow": advises_bias}
-    assert notes == [note for note in due if due[note]], notes
-    assert ("--bias" in report) == (advises_bias and not windy), report
-    return words
+    threshold = Fraction(alpha) / test_count
+    found_by_airport = [
+        check_airport(blocks, name, cases, len(columns), threshold, bounds, with_bias)
+        for name, cases in sorted(judged.items())
+    ]
+    check_notes(blocks, run.stdout, found_by_airport, bounds, with_bias, windy)
+    return {word for found in found_by_airport for word in found}
 
 
 def make_case(usual, bias, spread, forecasts=6):
