@@ -2,15 +2,12 @@
 import csv
 import unicode
 import ./ranks { Case, Knots, max_knots }
-import ./windy { Selection }
 
-// Every row of the file is one of an airport's cases, is in `left_out`, or is counted in
-// `selection` as set aside.
+// As it's read, every row of the file is one of an airport's cases, or is in `left_out`.
 pub data Sample {
   forecast_columns: List<Text>,
   airports: List<Airport>,  // These are in alphabetical order.
   left_out: List<LeftOut>,
-  selection: Selection? = none,  // How the cases were narrowed to the windy ones, if they were.
 }
 
 pub data Airport { name: Text, cases: List<Case> } where cases.size >= 1

@@ -42,34 +42,46 @@ const default_alpha: verdict.Alpha = 0.05
 // The ways that a run can fail. Each one holds the message for the user.
 type Failure = bad_input(Text) | wrong_option(Text) | read_failed(Text) | write_failed(Text)
 
-fn read_sample(file: cli.FileOrDash?, forecasts: Str?, limit: windy.Limit?) -> input.Sample {
-  names: List<Text> = if forecasts is some(list) { input.parse_forecast_names(list) } else { [] }
-  bytes = io.reader_or_stdin(file?.path()).read_all() catch e { fail Failure.read_failed("{e}") }
-  sample = input.parse(bytes, names) catch input.Invalid(e) {
-    fail Failure.bad_input("line {e.line}: {e.reason}")
-  }
-
-  if sample.airports.is_empty() {
-    reason = "no row has both an observed wind and a forecast"
-    fail Failure.bad_input(if limit is none { reason } else { "no case is windy, since {reason}" })
-  }
-
-  knots = limit else return sample
-  selected = windy.select(sample, knots)
-  if selected.airports.is_empty() {
-    fail Failure.bad_input("no case is windy: none has a wind of {knots} kt or more")
-  }
-
-  selected
-}
+const nothing_to_rank = "no row has both an observed wind and a forecast"
 
 fn run(options: Options) {
-  sample = read_sample(options.file, options.forecasts, options.windy) catch input.WrongName(e) {
+  sample = read_sample(options.file, options.forecasts) catch input.WrongName(e) {
     fail Failure.wrong_option("--forecasts: {e.reason}")
   }
 
-  plain = verdict.judge(sample.airports, options.alpha else default_alpha)
-  print(report.render(sample, if options.bias { correction.apply(plain) } else { plain }))
+  alpha = options.alpha else default_alpha
+  match options.windy {
+    none => print(report_on_all(sample, alpha, options.bias))
+    some(limit) => print(report_on_windy(sample, limit, alpha))
+  }
+}
+
+fn read_sample(file: cli.FileOrDash?, forecasts: Str?) -> input.Sample {
+  names: List<Text> = if forecasts is some(list) { input.parse_forecast_names(list) } else { [] }
+  bytes = io.reader_or_stdin(file?.path()).read_all() catch e { fail Failure.read_failed("{e}") }
+  input.parse(bytes, names) catch input.Invalid(e) {
+    fail Failure.bad_input("line {e.line}: {e.reason}")
+  }
+}
+
+fn report_on_all(sample: input.Sample, alpha: verdict.Alpha, gives_bias: Bool) -> Text {
+  if sample.airports.is_empty() { fail Failure.bad_input(nothing_to_rank) }
+
+  plain = verdict.judge(sample.airports, alpha)
+  report.render(sample, if gives_bias { correction.apply(plain) } else { plain })
+}
+
+fn report_on_windy(sample: input.Sample, limit: windy.Limit, alpha: verdict.Alpha) -> Text {
+  if sample.airports.is_empty() {
+    fail Failure.bad_input("no case is windy, since {nothing_to_rank}")
+  }
+
+  selection = windy.select(sample, limit)
+  if selection.kept.airports.is_empty() {
+    fail Failure.bad_input("no case is windy: none has a wind of {limit} kt or more")
+  }
+
+  report.render_windy(selection, verdict.judge(selection.kept.airports, alpha))
 }
 
 fn print(output: Str) {

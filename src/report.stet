@@ -25,24 +25,39 @@ const bound_note = """
 
   """
 
-const bias_caution = "\"too narrow\" beside a bias may be due to the bias alone."
-const bias_note = "{bias_caution} Use --bias to tell them apart.\n"
+const narrow_note = "\"too narrow\" beside a bias may be due to the bias alone."
+const bias_advice = "Use --bias to tell them apart."
 
 pub fn render(sample: Sample, judged: Verdict) -> Text {
-  var sections: List<Text> = [introduction(sample, judged)]
-  for airport in judged.airports {
-    sections.push(airport_section(airport, sample.forecast_columns.size))
-  }
-
-  findings = judged.airports.flat_map(airport => copy airport.findings)
-  if findings.any(finding => finding.outcome is :untestable) { sections.push(untestable_note) }
-  if findings.any(finding => not finding.test.chance.is_exact) { sections.push(bound_note) }
-  if judged.airports.any(may_be_bias_alone) {
-    // --bias can't be used with --windy.
-    sections.push(if sample.selection is none { bias_note } else { "{bias_caution}\n" })
-  }
+  var sections: List<Text> = [opening_lines(sample, judged) + left_out_lines(sample)]
+  for airport in judged.airports { sections.push(airport_section(airport, sample)) }
+  sections.append(notes_on_words(judged.airports))
+  if judged.airports.any(may_be_bias_alone) { sections.push("{narrow_note} {bias_advice}\n") }
 
   sections.join("\n")
+}
+
+// This gives no advice to use --bias, which can't be used with --windy.
+pub fn render_windy(selection: Selection, judged: Verdict) -> Text {
+  sample = selection.kept
+  var sections: List<Text> = [
+    opening_lines(sample, judged) + selection_lines(selection) + left_out_lines(sample),
+  ]
+  for airport in judged.airports { sections.push(airport_section(airport, sample)) }
+  sections.append(notes_on_words(judged.airports))
+  if judged.airports.any(may_be_bias_alone) { sections.push("{narrow_note}\n") }
+
+  sections.join("\n")
+}
+
+// Explains "can't tell" and "at most", if the findings have them.
+fn notes_on_words(airports: [AirportVerdict]) -> List<Text> {
+  var notes = List<Text>()
+  findings = airports.flat_map(airport => copy airport.findings)
+  if findings.any(finding => finding.outcome is :untestable) { notes.push(untestable_note) }
+  if findings.any(finding => not finding.test.chance.is_exact) { notes.push(bound_note) }
+
+  notes
 }
 
 // A strong bias also puts the wind at an extreme.
@@ -53,12 +68,15 @@ fn may_be_bias_alone(judged: AirportVerdict) -> Bool {
   declared.has(:too_narrow) and (declared.has(:biased_low) or declared.has(:biased_high))
 }
 
-fn introduction(sample: Sample, judged: Verdict) -> Text {
+fn opening_lines(sample: Sample, judged: Verdict) -> Text {
+  columns = printf.replace_control_chars(sample.forecast_columns.join(", "))
   alpha = judged.alpha.text().without_trailing_zeros()
   threshold = judged.threshold.to_significant().text()
-  var text = "Forecasts: {printf.replace_control_chars(sample.forecast_columns.join(", "))}\n"
-  text.add("Threshold: {alpha} / {judged.test_count} tests = {threshold}\n")
-  if sample.selection is some(selection) { text.add(selection_lines(selection)) }
+  "Forecasts: {columns}\nThreshold: {alpha} / {judged.test_count} tests = {threshold}\n"
+}
+
+fn left_out_lines(sample: Sample) -> Text {
+  var text = ""
   for row in sample.left_out {
     airport = printf.replace_control_chars(row.airport)
     text.add("Left out: line {row.line}, {airport}, has {row.gap.description}\n")
@@ -77,11 +95,11 @@ fn selection_lines(selection: Selection) -> Text {
   text
 }
 
-fn airport_section(judged: AirportVerdict, forecast_count: Int) -> Text {
+fn airport_section(judged: AirportVerdict, sample: Sample) -> Text {
   cases = judged.airport.cases
   var text = "{printf.replace_control_chars(judged.airport.name)}: {headline(judged)}\n"
   text.add("  {cases.size.with_noun("case", "cases")}")
-  incomplete = cases.count(case => case.forecasts.size < forecast_count)
+  incomplete = cases.count(case => case.forecasts.size < sample.forecast_columns.size)
   if incomplete > 0 { text.add(", {incomplete} with missing forecasts") }
 
   sharing = count_sharing_a_date(cases)

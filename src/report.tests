@@ -53,7 +53,7 @@ test "doing what the note advises lets every test tell" (small: SmallCase) {
 fn advises_bias(winds: [List<ranks.Knots>]) -> Bool {
   airports = winds.map(its_winds => Airport { name: "X", cases: dozen_each(its_winds) })
   sample = Sample { forecast_columns: ["a"], airports, left_out: [] }
-  render(sample, verdict.judge(airports, 0.05)).ends_with(bias_note)
+  render(sample, verdict.judge(airports, 0.05)).ends_with("{narrow_note} {bias_advice}\n")
 }
 
 test "--bias is advised just if one airport has both a bias and \"too narrow\"" {

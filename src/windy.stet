@@ -1,12 +1,13 @@
-// Narrows a sample to its windy cases, and counts the light ones.
+// For --windy: narrows a sample to its windy cases, and counts the light ones.
 import ./input { Airport, Sample }
 import ./ranks { Case, max_knots }
 
 // The weakest wind that's windy.
 pub type Limit = Int where 1 <= it <= max_knots, "has to be from 1 to 250 knots"
 
-// An airport with no light case isn't in `set_aside`, which is in the airports' order.
-pub data Selection { limit: Limit, set_aside: List<SetAside> }
+// An airport with no windy case isn't in `kept`. One with no light case isn't in `set_aside`, which
+// is in the airports' order.
+pub data Selection { limit: Limit, kept: Sample, set_aside: List<SetAside> }
 
 pub data SetAside { airport: Text, count: Int } where count >= 1
 
@@ -37,22 +38,23 @@ fn is_windy(case: Case, limit: Limit) -> Bool {
   case.observed >= limit or case.forecasts.any(forecast => forecast >= limit)
 }
 
-pub fn select(sample: Sample, limit: Limit) -> Sample {
-  claim result.forecast_columns == sample.forecast_columns and result.left_out == sample.left_out
+pub fn select(sample: Sample, limit: Limit) -> Selection {
+  claim result.kept.forecast_columns == sample.forecast_columns
+    and result.kept.left_out == sample.left_out
   claim every name: Text {
-    cases_at(result.airports, name)
+    cases_at(result.kept.airports, name)
       == cases_at(sample.airports, name).filter(case => reaches(case, limit))
   }
 
   // No case whose observed wind is windy is set aside.
   claim every name: Text {
-    cases_at(result.airports, name).count(case => case.observed >= limit)
+    cases_at(result.kept.airports, name).count(case => case.observed >= limit)
       == cases_at(sample.airports, name).count(case => case.observed >= limit)
   }
 
   // Each of an airport's cases is judged or counted as set aside, and not both.
-  claim result.selection is some(selection) and selection.limit == limit and every name: Text {
-    cases_at(result.airports, name).size + count_at(selection.set_aside, name)
+  claim result.limit == limit and every name: Text {
+    cases_at(result.kept.airports, name).size + count_at(result.set_aside, name)
       == cases_at(sample.airports, name).size
   }
 
@@ -74,5 +76,5 @@ pub fn select(sample: Sample, limit: Limit) -> Sample {
     if cases.size >= 1 { airports.push(Airport { name: airport.name, cases }) }
   }
 
-  Sample { ..sample, airports, selection: Selection { limit, set_aside } }
+  Selection { limit, kept: Sample { ..sample, airports }, set_aside }
 }

@@ -15,19 +15,19 @@ test "an airport is kept if it has a windy case, and counted if it has a light o
   (gale, calm) = (Case { observed: 40, forecasts: [35] }, Case { observed: 0, forecasts: [2] })
   sample = input.parse("airport,observed,f\nC,0,2\nB,0,2\nB,40,35\nA,40,35\nC,0,2\nA,,2\nB,40,")
   expect sample.airports[1].cases == [calm, gale] and sample.left_out.size == 2
-  expect select(sample, 20) == Sample {
-    forecast_columns: ["f"],
-    airports: [Airport { name: "A", cases: [gale] }, Airport { name: "B", cases: [gale] }],
-    left_out: sample.left_out,
-    selection: Selection {
-      limit: 20,
-      set_aside: [SetAside { airport: "B", count: 1 }, SetAside { airport: "C", count: 2 }],
+  expect select(sample, 20) == Selection {
+    limit: 20,
+    kept: Sample {
+      forecast_columns: ["f"],
+      airports: [Airport { name: "A", cases: [gale] }, Airport { name: "B", cases: [gale] }],
+      left_out: sample.left_out,
     },
+    set_aside: [SetAside { airport: "B", count: 1 }, SetAside { airport: "C", count: 2 }],
   }
 }
 
 fn windy_part(airports: [Airport], limit: Limit) -> List<Airport> {
-  select(Sample { forecast_columns: ["f"], airports, left_out: [] }, limit).airports
+  select(Sample { forecast_columns: ["f"], airports, left_out: [] }, limit).kept.airports
 }
 
 // Picking these by the observed wind would accuse the 93 of 256 that keep five cases or more.
