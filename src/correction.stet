@@ -1,4 +1,4 @@
-// Judges each airport's spread again, with its bias taken out.
+// For --bias: judges each airport's spread again, with its bias taken out.
 import ./bias { Bias }
 import ./faults { Fault, Test }
 import ./fraction { Fraction }
@@ -7,6 +7,11 @@ import ./odds { Chance, Gains }
 import ./ranks { Case }
 import ./ratio { Ratio }
 import ./verdict { AirportVerdict, Finding, Verdict }
+
+pub data CorrectedVerdict { plain: Verdict, airports: List<CorrectedAirport> }
+
+// The findings for leaning are the plain ones, and those for spread allow for the correction.
+pub data CorrectedAirport { judged: AirportVerdict, correction: Correction }
 
 pub data Correction { estimate: Bias, limits: Limits }
 
@@ -55,9 +60,9 @@ spec fn is_sound(finding: Finding, cases: [Case], found: Correction, threshold: 
   }
 }
 
-spec fn is_corrected(judged: AirportVerdict, plain: AirportVerdict, threshold: Ratio) -> Bool {
+spec fn is_corrected(after: CorrectedAirport, plain: AirportVerdict, threshold: Ratio) -> Bool {
   cases = plain.airport.cases
-  found = judged.correction else return false
+  (judged, found) = (after.judged, after.correction)
   judged.airport == plain.airport
     and found.limits.are_sound(cases, threshold)
     and judged.findings.size == plain.findings.size
@@ -76,15 +81,15 @@ spec fn is_corrected(judged: AirportVerdict, plain: AirportVerdict, threshold: R
 // tests passes with it taken out. If the forecasts are then sound, that's a false alarm like any
 // other.
 pub proof fn a_wrong_answer_takes_a_false_alarm(
-  judged: AirportVerdict,
+  after: CorrectedAirport,
   plain: AirportVerdict,
   threshold: Ratio,
   true_bias: Bias,
 ) {
-  require is_corrected(judged, plain, threshold)
+  require is_corrected(after, plain, threshold)
 
-  spec is_missed = judged.correction is some(found) and not found.is_between_limits(true_bias)
-  spec is_accused = any finding in judged.findings {
+  spec is_missed = not after.correction.is_between_limits(true_bias)
+  spec is_accused = any finding in after.judged.findings {
     finding.test.fault is :too_narrow | :too_wide and finding.outcome is :declared
   }
 
@@ -96,17 +101,18 @@ pub proof fn a_wrong_answer_takes_a_false_alarm(
 }
 
 // Gives each airport a correction, and new findings for spread. Those for leaning stay as they are.
-pub fn apply(plain: Verdict) -> Verdict {
-  claim identical(result, Verdict { ..plain, airports: result.airports })
-  claim result.airports.size == plain.airports.size
-  claim every at, judged in result.airports {
-    is_corrected(judged, plain.airports[at], plain.threshold.ratio())
+pub fn apply(take plain: Verdict) -> CorrectedVerdict {
+  claim identical(result.plain, old plain)
+  claim result.airports.size == result.plain.airports.size
+  claim every at, after in result.airports {
+    is_corrected(after, result.plain.airports[at], result.plain.threshold.ratio())
   }
 
-  Verdict { ..plain, airports: plain.airports.map(judged => corrected(judged, plain.threshold)) }
+  airports = plain.airports.map(judged => corrected(judged, plain.threshold))
+  CorrectedVerdict { plain, airports }
 }
 
-fn corrected(plain: AirportVerdict, threshold: Fraction) -> AirportVerdict {
+fn corrected(plain: AirportVerdict, threshold: Fraction) -> CorrectedAirport {
   claim is_corrected(result, plain, threshold.ratio())
 
   cases = plain.airport.cases
@@ -116,7 +122,7 @@ fn corrected(plain: AirportVerdict, threshold: Fraction) -> AirportVerdict {
     if fault.is_spread { spread_finding(fault, plain, correction, threshold) } else { finding }
   })
 
-  AirportVerdict { airport: plain.airport, findings, correction }
+  CorrectedAirport { judged: AirportVerdict { airport: plain.airport, findings }, correction }
 }
 
 fn spread_finding(

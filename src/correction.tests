@@ -14,8 +14,8 @@ test "the larger chance keeps its own mark, and an exact one wins a tie" {
 
 fn outcomes_with(winds: [ranks.Knots]) -> List<Outcome> {
   cases = dozen_each(winds, forecasts: [10, 14, 18, 22])
-  judged = apply(verdict.judge([Airport { name: "X", cases }], 0.05))
-  judged.airports[0].findings.map(finding => finding.outcome)
+  after = apply(verdict.judge([Airport { name: "X", cases }], 0.05))
+  after.airports[0].judged.findings.map(finding => finding.outcome)
 }
 
 test "a bias neither passes for a fault of spread, nor hides one" {
@@ -39,13 +39,13 @@ test "the findings for spread are those of testing every bias that's tried" (
   kinds = ([first] + others.first_items(3)).map(small => case_of(small, 3))
   cases = List.filled(each(1, 4), kinds).join([])
   plain = verdict.judge([Airport { name: "X", cases }], alpha_of(percent))
-  judged = apply(plain).airports[0]
-  found = judged.correction else panic("every airport gets a correction")
+  after = apply(plain).airports[0]
+  found = after.correction
 
   // No wind is above 4, so a larger bias is the same as one of these.
   near: List<Bias> = List.filled_by(11, index => index - 5)
   biases = [found.estimate] + near.filter(knots => found.limits.allow(knots))
-  for finding in judged.findings[2..] {
+  for finding in after.judged.findings[2..] {
     fault = finding.test.fault
     tried = biases.map(knots => {
       verdict.finding_for(fault, bias.take_out(cases, knots), plain.threshold)
@@ -71,7 +71,7 @@ test "an airport has a fault with its bias taken out just if it had one before" 
   kinds = ([first] + others.first_items(3)).map(small => case_of(small, 3))
   cases = List.filled(each(1, 3, 6), kinds).join([])
   plain = verdict.judge([Airport { name: "X", cases }], alpha_of(percent))
-  expect has_fault(apply(plain).airports[0]) == has_fault(plain.airports[0])
+  expect has_fault(apply(plain).airports[0].judged) == has_fault(plain.airports[0])
 }
 
 // Puts a bias into a sound case. A calm may stay calm, as it does when the bias is smaller than the
@@ -99,9 +99,9 @@ test "a true bias is missed, or a sound spread accused, no more often than the u
   samples = verdict.reshuffled([three.0, three.1, three.2].map(small => case_of(small, 2)))
   wronged = samples.count(sound => {
     cases = sound.map(case => biased(case, knots, keeps_calms))
-    judged = apply(verdict.judge([Airport { name: "X", cases }], alpha)).airports[0]
-    found = judged.correction else panic("every airport gets a correction")
-    not found.limits.allow(knots) or judged.declared().any(fault => fault.is_spread)
+    after = apply(verdict.judge([Airport { name: "X", cases }], alpha)).airports[0]
+    not after.correction.limits.allow(knots)
+      or after.judged.declared().any(fault => fault.is_spread)
   })
 
   expect wronged * 100 <= percent * samples.size

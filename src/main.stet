@@ -67,8 +67,12 @@ fn read_sample(file: cli.FileOrDash?, forecasts: Str?) -> input.Sample {
 fn report_on_all(sample: input.Sample, alpha: verdict.Alpha, gives_bias: Bool) -> Text {
   if sample.airports.is_empty() { fail Failure.bad_input(nothing_to_rank) }
 
-  plain = verdict.judge(sample.airports, alpha)
-  report.render(sample, if gives_bias { correction.apply(plain) } else { plain })
+  judged = verdict.judge(sample.airports, alpha)
+  if gives_bias {
+    return report.render_with_bias(sample, correction.apply(judged))
+  }
+
+  report.render(sample, judged)
 }
 
 fn report_on_windy(sample: input.Sample, limit: windy.Limit, alpha: verdict.Alpha) -> Text {

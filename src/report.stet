@@ -2,7 +2,7 @@
 import printf
 import unicode
 import ./bias { Bias }
-import ./correction { Correction }
+import ./correction { CorrectedAirport, CorrectedVerdict, Correction }
 import ./fraction { Fraction, Significant }
 import ./input { Sample }
 import ./odds { Chance }
@@ -31,7 +31,7 @@ const bias_advice = "Use --bias to tell them apart."
 pub fn render(sample: Sample, judged: Verdict) -> Text {
   var sections: List<Text> = [opening_lines(sample, judged) + left_out_lines(sample)]
   for airport in judged.airports { sections.push(airport_section(airport, sample)) }
-  sections.append(notes_on_words(judged.airports))
+  sections.append(notes_on_words(judged.findings()))
   if judged.airports.any(may_be_bias_alone) { sections.push("{narrow_note} {bias_advice}\n") }
 
   sections.join("\n")
@@ -44,16 +44,24 @@ pub fn render_windy(selection: Selection, judged: Verdict) -> Text {
     opening_lines(sample, judged) + selection_lines(selection) + left_out_lines(sample),
   ]
   for airport in judged.airports { sections.push(airport_section(airport, sample)) }
-  sections.append(notes_on_words(judged.airports))
+  sections.append(notes_on_words(judged.findings()))
   if judged.airports.any(may_be_bias_alone) { sections.push("{narrow_note}\n") }
 
   sections.join("\n")
 }
 
+pub fn render_with_bias(sample: Sample, corrected: CorrectedVerdict) -> Text {
+  var sections: List<Text> = [opening_lines(sample, corrected.plain) + left_out_lines(sample)]
+  for airport in corrected.airports { sections.push(corrected_section(airport, sample)) }
+  findings = corrected.airports.flat_map(airport => copy airport.judged.findings)
+  sections.append(notes_on_words(findings))
+
+  sections.join("\n")
+}
+
 // Explains "can't tell" and "at most", if the findings have them.
-fn notes_on_words(airports: [AirportVerdict]) -> List<Text> {
+fn notes_on_words(findings: [Finding]) -> List<Text> {
   var notes = List<Text>()
-  findings = airports.flat_map(airport => copy airport.findings)
   if findings.any(finding => finding.outcome is :untestable) { notes.push(untestable_note) }
   if findings.any(finding => not finding.test.chance.is_exact) { notes.push(bound_note) }
 
@@ -62,8 +70,6 @@ fn notes_on_words(airports: [AirportVerdict]) -> List<Text> {
 
 // A strong bias also puts the wind at an extreme.
 fn may_be_bias_alone(judged: AirportVerdict) -> Bool {
-  if judged.correction is not none { return false }
-
   declared = judged.declared()
   declared.has(:too_narrow) and (declared.has(:biased_low) or declared.has(:biased_high))
 }
@@ -96,25 +102,41 @@ fn selection_lines(selection: Selection) -> Text {
 }
 
 fn airport_section(judged: AirportVerdict, sample: Sample) -> Text {
+  "{heading(judged, sample)}\n{tables(judged.airport.cases, judged.findings)}"
+}
+
+fn corrected_section(corrected: CorrectedAirport, sample: Sample) -> Text {
+  judged = corrected.judged
+  leaning = judged.findings.filter(finding => not finding.test.fault.is_spread)
+  spread = judged.findings.filter(finding => finding.test.fault.is_spread)
+  blocks: List<Text> = [
+    heading(judged, sample),
+    tables(judged.airport.cases, leaning),
+    "  {bias_line(corrected.correction)}\n",
+    tables(bias.take_out(judged.airport.cases, corrected.correction.estimate), spread),
+  ]
+  blocks.join("\n")
+}
+
+fn heading(judged: AirportVerdict, sample: Sample) -> Text {
+  name = printf.replace_control_chars(judged.airport.name)
   cases = judged.airport.cases
-  var text = "{printf.replace_control_chars(judged.airport.name)}: {headline(judged)}\n"
-  text.add("  {cases.size.with_noun("case", "cases")}")
+  "{name}: {headline(judged)}\n{count_line(cases, sample)}{caution_line(cases)}"
+}
+
+fn count_line(cases: [Case], sample: Sample) -> Text {
+  count = cases.size.with_noun("case", "cases")
   incomplete = cases.count(case => case.forecasts.size < sample.forecast_columns.size)
-  if incomplete > 0 { text.add(", {incomplete} with missing forecasts") }
+  if incomplete == 0 { "  {count}\n" } else { "  {count}, {incomplete} with missing forecasts\n" }
+}
 
+// This is empty unless some of the cases share a date.
+fn caution_line(cases: [Case]) -> Text {
   sharing = count_sharing_a_date(cases)
-  if sharing > 0 {
-    text.add("\n  Caution: {sharing.with_commas()} cases share a date with another, ")
-    text.add("which makes a false alarm likelier.")
-  }
+  if sharing == 0 { return "" }
 
-  found = judged.correction else return "{text}\n\n{tables(cases, judged.findings)}"
-  leaning = tables(cases, judged.findings.filter(finding => not finding.test.fault.is_spread))
-  spread = tables(
-    bias.take_out(cases, found.estimate),
-    judged.findings.filter(finding => finding.test.fault.is_spread),
-  )
-  "{text}\n\n{leaning}\n  {bias_line(found)}\n\n{spread}"
+  "  Caution: {sharing.with_commas()} cases share a date with another, "
+    + "which makes a false alarm likelier.\n"
 }
 
 // The odds suppose that cases are independent, which those of one date seldom are.

@@ -1,5 +1,4 @@
 // Decides which faults to declare, allowing for how many tests were made.
-import ./correction { Correction }
 import ./faults { Fault, Test }
 import ./fraction { Fraction }
 import ./input { Airport }
@@ -21,17 +20,13 @@ pub data Verdict {
   airports: List<AirportVerdict>,
 }
 
-pub data AirportVerdict {
-  airport: Airport,
-  findings: List<Finding>,
-  correction: Correction? = none,  // The bias that the findings for spread allow for.
-}
+pub data AirportVerdict { airport: Airport, findings: List<Finding> }
 
 pub data Finding { test: Test, outcome: Outcome }
 
 pub table Outcome | word: Str {
   declared        | "YES"
-  if_unbiased     | "if unbiased"  // Declared at first, but not at every bias that's allowed.
+  if_unbiased     | "if unbiased"  // With --bias: declared at first, but not at every bias tried.
   not_found       | "no"
   untestable      | "can't tell"
 }
@@ -121,4 +116,8 @@ pub fn outcome_of(test: Test, threshold: Fraction) -> Outcome {
 
 pub fn AirportVerdict.declared(self) -> List<Fault> {
   @findings.filter(finding => finding.outcome is :declared).map(finding => finding.test.fault)
+}
+
+pub fn Verdict.findings(self) -> List<Finding> {
+  @airports.flat_map(airport => copy airport.findings)
 }
