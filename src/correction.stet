@@ -10,8 +10,11 @@ import ./verdict { AirportVerdict, Finding, Verdict }
 
 pub data CorrectedVerdict { plain: Verdict, airports: List<CorrectedAirport> }
 
-// The findings for leaning are the plain ones, and those for spread allow for the correction.
-pub data CorrectedAirport { judged: AirportVerdict, correction: Correction }
+pub data CorrectedAirport {
+  judged: AirportVerdict,  // Its findings for spread allow for the correction.
+  correction: Correction,
+  unbiased_cases: List<Case>,  // The airport's cases, with the estimate taken out.
+}
 
 pub data Correction { estimate: Bias, limits: Limits }
 
@@ -64,6 +67,7 @@ spec fn is_corrected(after: CorrectedAirport, plain: AirportVerdict, threshold: 
   cases = plain.airport.cases
   (judged, found) = (after.judged, after.correction)
   judged.airport == plain.airport
+    and after.unbiased_cases == bias.without(cases, found.estimate)
     and found.limits.are_sound(cases, threshold)
     and judged.findings.size == plain.findings.size
     and every index, finding in judged.findings {
@@ -122,7 +126,11 @@ fn corrected(plain: AirportVerdict, threshold: Fraction) -> CorrectedAirport {
     if fault.is_spread { spread_finding(fault, plain, correction, threshold) } else { finding }
   })
 
-  CorrectedAirport { judged: AirportVerdict { airport: plain.airport, findings }, correction }
+  CorrectedAirport {
+    judged: AirportVerdict { airport: plain.airport, findings },
+    correction,
+    unbiased_cases: bias.take_out(cases, correction.estimate),
+  }
 }
 
 fn spread_finding(

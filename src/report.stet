@@ -3,6 +3,7 @@ import printf
 import unicode
 import ./bias { Bias }
 import ./correction { CorrectedAirport, CorrectedVerdict, Correction }
+import ./dates
 import ./fraction { Fraction, Significant }
 import ./input { Sample }
 import ./odds { Chance }
@@ -32,7 +33,7 @@ pub fn render(sample: Sample, judged: Verdict) -> Text {
   var sections: List<Text> = [opening_lines(sample, judged) + left_out_lines(sample)]
   for airport in judged.airports { sections.push(airport_section(airport, sample)) }
   sections.append(notes_on_words(judged.findings()))
-  if judged.airports.any(may_be_bias_alone) { sections.push("{narrow_note} {bias_advice}\n") }
+  if judged.has_narrow_beside_bias() { sections.push("{narrow_note} {bias_advice}\n") }
 
   sections.join("\n")
 }
@@ -45,7 +46,7 @@ pub fn render_windy(selection: Selection, judged: Verdict) -> Text {
   ]
   for airport in judged.airports { sections.push(airport_section(airport, sample)) }
   sections.append(notes_on_words(judged.findings()))
-  if judged.airports.any(may_be_bias_alone) { sections.push("{narrow_note}\n") }
+  if judged.has_narrow_beside_bias() { sections.push("{narrow_note}\n") }
 
   sections.join("\n")
 }
@@ -66,12 +67,6 @@ fn notes_on_words(findings: [Finding]) -> List<Text> {
   if findings.any(finding => not finding.test.chance.is_exact) { notes.push(bound_note) }
 
   notes
-}
-
-// A strong bias also puts the wind at an extreme.
-fn may_be_bias_alone(judged: AirportVerdict) -> Bool {
-  declared = judged.declared()
-  declared.has(:too_narrow) and (declared.has(:biased_low) or declared.has(:biased_high))
 }
 
 fn opening_lines(sample: Sample, judged: Verdict) -> Text {
@@ -113,7 +108,7 @@ fn corrected_section(corrected: CorrectedAirport, sample: Sample) -> Text {
     heading(judged, sample),
     tables(judged.airport.cases, leaning),
     "  {bias_line(corrected.correction)}\n",
-    tables(bias.take_out(judged.airport.cases, corrected.correction.estimate), spread),
+    tables(corrected.unbiased_cases, spread),
   ]
   blocks.join("\n")
 }
@@ -132,35 +127,11 @@ fn count_line(cases: [Case], sample: Sample) -> Text {
 
 // This is empty unless some of the cases share a date.
 fn caution_line(cases: [Case]) -> Text {
-  sharing = count_sharing_a_date(cases)
+  sharing = dates.count_sharing_a_date(cases)
   if sharing == 0 { return "" }
 
   "  Caution: {sharing.with_commas()} cases share a date with another, "
     + "which makes a false alarm likelier.\n"
-}
-
-// The odds suppose that cases are independent, which those of one date seldom are.
-fn count_sharing_a_date(cases: [Case]) -> Int {
-  claim result == cases.count(case => {
-    case.date is not none and cases.count(other => other.date == case.date) >= 2
-  })
-
-  // No two cases of one date go unmarked, and nothing else is marked.
-  claim (result > 0) == any later in 0..cases.size {
-    cases[later].date is not none
-      and any earlier in 0..later { cases[earlier].date == cases[later].date }
-  }
-
-  var counts = Map<Text, Int>()
-  for at, case in cases {
-    invariant every date: Text {
-      (counts.get(date) else 0) == cases[..at].count(other => other.date == date)
-    }
-
-    if case.date is some(date) { counts.increment(date) }
-  }
-
-  cases.count(case => case.date is some(date) and counts[date] >= 2)
 }
 
 fn tables(cases: [Case], findings: [Finding]) -> Text {

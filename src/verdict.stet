@@ -118,6 +118,14 @@ pub fn AirportVerdict.declared(self) -> List<Fault> {
   @findings.filter(finding => finding.outcome is :declared).map(finding => finding.test.fault)
 }
 
+// A strong bias also puts the wind at an extreme, so it may be the only cause of "too narrow".
+pub fn Verdict.has_narrow_beside_bias(self) -> Bool {
+  @airports.any(airport => {
+    declared = airport.declared()
+    declared.has(:too_narrow) and (declared.has(:biased_low) or declared.has(:biased_high))
+  })
+}
+
 pub fn Verdict.findings(self) -> List<Finding> {
   @airports.flat_map(airport => copy airport.findings)
 }
