@@ -8,6 +8,8 @@ import ./ranks { Case }
 import ./ratio { Ratio }
 import ./verdict { AirportVerdict, Finding, Verdict }
 
+part proofs/correction
+
 pub data CorrectedVerdict { plain: Verdict, airports: List<CorrectedAirport> }
 
 pub data CorrectedAirport {
@@ -40,6 +42,19 @@ spec fn is_largest_chance(test: Test, cases: [Case], found: Correction) -> Bool 
       any knots in -250..=250 {
         found.tries(knots) and faults.exact_chance(test.fault, bias.without(cases, knots)) == shown
       }
+    }
+}
+
+// Whether the test's `smallest_chance` is the largest that any bias that's tried has.
+spec fn is_largest_least_chance(test: Test, cases: [Case], found: Correction) -> Bool {
+  shown = test.smallest_chance.ratio()
+  (every knots in -250..=250 {
+    if found.tries(knots) {
+      faults.least_chance(test.fault, bias.without(cases, knots)).is_at_most(shown)
+    }
+  })
+    and any knots in -250..=250 {
+      found.tries(knots) and faults.least_chance(test.fault, bias.without(cases, knots)) == shown
     }
 }
 
@@ -159,72 +174,27 @@ fn spread_finding(
 fn hardest_test(fault: Fault, cases: [Case], correction: Correction) -> Test {
   require cases.size >= 1
   claim result.fault == fault and is_largest_chance(result, cases, correction)
-  claim every knots in -250..=250 {
-    if correction.tries(knots) {
-      faults.least_chance(fault, bias.without(cases, knots))
-        .is_at_most(result.smallest_chance.ratio())
-    }
-  }
-
-  claim any knots in -250..=250 {
-    correction.tries(knots)
-      and faults.least_chance(fault, bias.without(cases, knots)) == result.smallest_chance.ratio()
-  }
+  claim is_largest_least_chance(result, cases, correction)
 
   var test = faults.run_test(fault, bias.take_out(cases, correction.estimate))
   var counted = List<Gains>()
-  spec var chance_at: Bias = correction.estimate
-  spec var smallest_at: Bias = correction.estimate
-
   order = order_to_try(correction)
   for at, knots in order {
-    invariant every done in [correction.estimate] + order[..at] {
-      faults.exact_chance(fault, bias.without(cases, done)).is_at_most(test.chance.value.ratio())
-        and faults.least_chance(fault, bias.without(cases, done))
-          .is_at_most(test.smallest_chance.ratio())
-    }
-
-    invariant counted.is_empty()
-      or odds.exact_tail(counted).is_at_most(test.chance.value.ratio())
-        and odds.least_tail(counted).is_at_most(test.smallest_chance.ratio())
-
-    // Each of the test's chances is that of a bias that's tried.
-    invariant correction.tries(chance_at) and correction.tries(smallest_at)
-
-    // Unless the chance so far is a bound, it's the exact one at `chance_at`.
-    invariant if test.chance.is_exact {
-      faults.exact_chance(fault, bias.without(cases, chance_at)) == test.chance.value.ratio()
-    }
-
-    invariant faults.least_chance(fault, bias.without(cases, smallest_at))
-      == test.smallest_chance.ratio()
+    invariant covers_each(test, fault, cases, [correction.estimate] + order[..at])
+    invariant has_tried_chances(test, fault, cases, correction)
+    invariant counted.is_empty() or covers(test, counted)
 
     prove order.has(knots) and correction.tries(knots)
+
+    // Most steps change no rank, and so need no count.
     draws = faults.draws_for(fault, bias.take_out(cases, knots))
     if draws == counted { continue }
 
     test = harder(test, draws)
-    spec chance_at = if odds.exact_tail(draws) == test.chance.value.ratio() {
-      knots
-    } else {
-      chance_at
-    }
-
-    spec smallest_at = if odds.least_tail(draws) == test.smallest_chance.ratio() {
-      knots
-    } else {
-      smallest_at
-    }
-
     counted = draws
   }
 
-  prove every knots: Bias {
-    if correction.tries(knots) { ([correction.estimate] + order).has(knots) }
-  } by {
-    prove order.has(knots) == correction.is_between_limits(knots)
-  }
-
+  proof order_has_each_bias_tried(correction, order)
   test
 }
 
@@ -242,7 +212,7 @@ fn harder(test: Test, draws: [Gains]) -> Test {
   spec chance = result.chance.value.ratio()
   spec smallest = result.smallest_chance.ratio()
   claim result.fault == test.fault
-  claim odds.exact_tail(draws).is_at_most(chance) and odds.least_tail(draws).is_at_most(smallest)
+  claim covers(result, draws)
   claim result.chance == test.chance
     or if result.chance.is_exact { chance == odds.exact_tail(draws) }
   claim smallest == test.smallest_chance.ratio() or smallest == odds.least_tail(draws)
