@@ -246,6 +246,13 @@ pub fn draws_for(fault: Fault, cases: [Case]) -> List<Gains> {
   draws = cases.map(case => gains(fault, case))
   spec rows = cases.map(case => wind_scores(fault, case))
   spec seen = cases.map(case => wind_score(fault, case, case.observed))
+
+  // Without this step, the search for the next one sometimes reaches its limit.
+  prove every at, case in cases { is_shifted(draws[at], rows[at], seen[at]) } by {
+    prove rows[at] == wind_scores(fault, case)
+    prove is_shifted(draws[at], wind_scores(fault, case), wind_score(fault, case, case.observed))
+  }
+
   proof gains_count_scores(draws, rows, seen, ratio.whole(0), seen_total(fault, cases))
   proof ways_are_totals(draws, rows)
   proof shift_keeps_best_ways(draws, rows, seen)
