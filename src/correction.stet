@@ -198,13 +198,16 @@ fn hardest_test(fault: Fault, cases: [Case], correction: Correction) -> Test {
   test
 }
 
-// Returns the biases between the limits, starting with both ends. The largest chance is usually at
-// one of those, and once it's known a rough count does for the rest.
+// Returns each bias between the limits once: the highest, and then the others from the lowest. The
+// largest chance is usually at one of the ends, and once it's known a rough count does for the
+// rest.
 fn order_to_try(correction: Correction) -> List<Bias> {
   claim every knots: Bias { result.has(knots) == correction.is_between_limits(knots) }
 
-  allowed = correction.limits.allowed()
-  allowed.last_items(1) + allowed
+  var order = correction.limits.allowed()
+  if order.pop() is some(highest) { order.insert(0, highest) }
+
+  order
 }
 
 // Raises each of the test's chances to that of these draws, if theirs is larger.

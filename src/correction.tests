@@ -12,6 +12,12 @@ test "the larger chance keeps its own mark, and an exact one wins a tie" {
   expect larger(exact, bound) == expected and larger(bound, exact) == expected
 }
 
+test order_to_try {
+  Correction { estimate: 0, limits: Limits { lower: -2, upper: 3 } } => [2, -1, 0, 1]
+  Correction { estimate: 0, limits: Limits { lower: -1, upper: 1 } } => [0]
+  Correction { estimate: 0, limits: Limits { lower: 0, upper: 1 } }  => []
+}
+
 fn outcomes_with(winds: [ranks.Knots]) -> List<Outcome> {
   cases = dozen_each(winds, forecasts: [10, 14, 18, 22])
   after = apply(verdict.judge([Airport { name: "X", cases }], 0.05))
