@@ -60,7 +60,12 @@ spec fn is_largest_least_chance(test: Test, cases: [Case], found: Correction) ->
 
 // Whether a fault of spread is declared only if it passes at every bias that's tried. It's "no"
 // only if it could have passed at each one, and "can't tell" only if at some it couldn't.
-spec fn is_sound(finding: Finding, cases: [Case], found: Correction, threshold: Ratio) -> Bool {
+spec fn outcome_fits_biases_tried(
+  finding: Finding,
+  cases: [Case],
+  found: Correction,
+  threshold: Ratio,
+) -> Bool {
   fault = finding.test.fault
   could_pass = every knots in -250..=250 {
     if found.tries(knots) {
@@ -89,7 +94,7 @@ spec fn is_corrected(after: CorrectedAirport, plain: AirportVerdict, threshold: 
       finding.test.fault == plain.findings[index].test.fault
         and if finding.test.fault is :too_narrow | :too_wide {
           is_largest_chance(finding.test, cases, found)
-            and is_sound(finding, cases, found, threshold)
+            and outcome_fits_biases_tried(finding, cases, found, threshold)
         } else {
           finding == plain.findings[index]
         }
@@ -156,7 +161,7 @@ fn spread_finding(
 ) -> Finding {
   claim result.test.fault == fault
     and is_largest_chance(result.test, plain.airport.cases, correction)
-  claim is_sound(result, plain.airport.cases, correction, threshold.ratio())
+  claim outcome_fits_biases_tried(result, plain.airport.cases, correction, threshold.ratio())
 
   test = hardest_test(fault, plain.airport.cases, correction)
   outcome = verdict.outcome_of(test, threshold)

@@ -86,7 +86,7 @@ fn Place.parts_in_bin(self, bin: Int, bins: Int) -> Int {
 }
 
 // Returns the case's parts in each bin.
-fn Place.spread(self, bins: Int) -> List<Int> {
+fn Place.parts_by_bin(self, bins: Int) -> List<Int> {
   require bins >= 1
   claim result.size == bins
   claim every bin, parts in result { parts == overlap(@below, @tied, @ranks, bin, bins) }
@@ -94,14 +94,14 @@ fn Place.spread(self, bins: Int) -> List<Int> {
   // Each case weighs exactly one, however many values tie and however many are missing.
   claim result.sum() == @tied * bins
 
-  var spread = List<Int>()
+  var by_bin = List<Int>()
   for bin in 0..bins {
-    invariant spread.sum() == min(max(bin * @ranks - @below * bins, 0), @tied * bins)
+    invariant by_bin.sum() == min(max(bin * @ranks - @below * bins, 0), @tied * bins)
 
-    spread.push(@parts_in_bin(bin, bins))
+    by_bin.push(@parts_in_bin(bin, bins))
   }
 
-  spread
+  by_bin
 }
 
 // How much of a case belongs in one of `bins` equal bins.
@@ -174,9 +174,9 @@ fn Case.shares(self, bins: Int) -> List<Fraction> {
 
   place = @place()
   prove place.below == @below(@observed) and place.tied == @tied(@observed)
-  (spread, all_parts) = (place.spread(bins), place.parts(bins))
-  shares = spread.map(parts => Fraction(parts, all_parts))
-  proof ratio.total_of_parts(shares.map(share => share.ratio()), spread, all_parts)
+  (by_bin, all_parts) = (place.parts_by_bin(bins), place.parts(bins))
+  shares = by_bin.map(parts => Fraction(parts, all_parts))
+  proof ratio.total_of_parts(shares.map(share => share.ratio()), by_bin, all_parts)
   shares
 }
 

@@ -16,11 +16,11 @@ test "the possible places keep the case's ties" {
 }
 
 test "tied ranks share a case equally" {
-  expect Place { below: 1, tied: 3, ranks: 5 }.spread(5) == [0, 5, 5, 5, 0]
+  expect Place { below: 1, tied: 3, ranks: 5 }.parts_by_bin(5) == [0, 5, 5, 5, 0]
 }
 
 test "a case with fewer ranks is stretched over the bins" {
-  expect Place { below: 1, tied: 1, ranks: 2 }.spread(5) == [0, 0, 1, 2, 2]
+  expect Place { below: 1, tied: 1, ranks: 2 }.parts_by_bin(5) == [0, 0, 1, 2, 2]
 }
 
 test "sound forecasts fill every bin equally" (small: SmallCase, bins: Bins) {
@@ -28,7 +28,7 @@ test "sound forecasts fill every bin equally" (small: SmallCase, bins: Bins) {
 
   common = 27_720  // Every number of ties up to 11 divides this.
   for bin in 0..bins {
-    weight = places.sum(place => place.spread(bins)[bin] * (common / place.tied))
+    weight = places.sum(place => place.parts_by_bin(bins)[bin] * (common / place.tied))
     expect weight == common * places.size
   }
 }

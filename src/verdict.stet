@@ -39,7 +39,7 @@ spec fn passes(totals: [Ratio], total: Ratio, threshold: Ratio) -> Bool {
 // Whether the finding is right for these winds. A declared fault's exact chance passes the
 // threshold, and a fault whose chance passes it is declared, unless that chance is only a bound.
 // A test can't tell just when no choice of observed winds would have passed.
-spec fn is_sound(finding: Finding, cases: [Case], threshold: Ratio) -> Bool {
+spec fn outcome_fits_cases(finding: Finding, cases: [Case], threshold: Ratio) -> Bool {
   totals = faults.possible_totals(finding.test.fault, cases)
   seen_passes = passes(totals, faults.seen_total(finding.test.fault, cases), threshold)
   could_pass = any total in totals { passes(totals, total, threshold) }
@@ -76,7 +76,7 @@ pub fn judge(airports: [Airport], alpha: Alpha) -> Verdict {
       and every index, finding in judged.findings {
         finding.test.fault == Fault.all[index]
           and finding.test.has_true_chance(judged.airport.cases)
-          and is_sound(finding, judged.airport.cases, adjusted)
+          and outcome_fits_cases(finding, judged.airport.cases, adjusted)
       }
   }
 
@@ -101,7 +101,7 @@ fn judge_airport(airport: Airport, threshold: Fraction) -> AirportVerdict {
 pub fn finding_for(fault: Fault, cases: [Case], threshold: Fraction) -> Finding {
   require cases.size >= 1
   claim result.test.fault == fault and result.test.has_true_chance(cases)
-  claim is_sound(result, cases, threshold.ratio())
+  claim outcome_fits_cases(result, cases, threshold.ratio())
 
   test = faults.run_test(fault, cases)
   spec totals = faults.possible_totals(fault, cases)
