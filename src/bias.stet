@@ -3,6 +3,8 @@ import ./faults
 import ./fraction { Fraction }
 import ./ranks { Case, Knots }
 
+// The claims in limits.stet and correction.stet write 250 out on purpose. If they used this name, a
+// search that was cut short here would still meet them.
 pub const max_bias = ranks.max_knots
 
 // A bias is positive when the forecasts are too strong.

@@ -13,6 +13,10 @@ pub type Gains = List<Fraction> where it.size >= 1
 // If `is_exact` is false, the exact chance is no greater than `value`.
 pub data Chance { value: Fraction, is_exact: Bool }
 
+// The claims here and in faults.stet write out 2520 for `coarse_scale` and 5040 for `small_scale`.
+// That's on purpose: README.md promises what those numbers give, and a coarser count would still
+// meet a claim that took its limit from the code.
+
 // Gains that are too intricate to count exactly are rounded up to a multiple of 1 / this. Every
 // number up to 10 divides it, so that the commonest shares don't change.
 const coarse_scale = 2520

@@ -5,6 +5,7 @@ import ./ratio { Ratio }
 part proofs/ranks
 
 // A higher number is likely to be a code for "missing", such as 999.
+// Claims write 250 out on purpose, so that a change here can't quietly change what they promise.
 pub const max_knots = 250
 
 pub type Knots = Int where 0 <= it <= max_knots
