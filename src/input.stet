@@ -2,6 +2,7 @@
 import csv
 import unicode
 import ./ranks { Case, Knots, max_knots }
+import ./spelling
 
 // As it's read, every row of the file is one of an airport's cases, or is in `left_out`.
 pub data Sample {
@@ -43,7 +44,7 @@ const missing_marks: List<Text> = ["", "m", "na"]
 
 // Splits the value of --forecasts into names that `parse` can compare with the columns'.
 pub fn parse_forecast_names(list: Str) -> List<Text> {
-  names = list.split(',').map(typed => plain_name(typed))
+  names = list.split(',').map(typed => spelling.plain(typed))
   for at, name in names {
     if name.is_empty() { fail WrongName { reason: "name {at + 1} is empty" } }
     if name is "airport" | "observed" or label_columns.has(name) {
@@ -94,7 +95,7 @@ fn cut_at_open_quote(text: Str) -> Str {
 
 fn read_rows(text: Str, forecast_names: [Text]) -> Sample {
   var reader = csv.named_reader(text, ',')
-  reader.rename_columns(name => plain_name(name))
+  reader.rename_columns(name => spelling.plain(name))
   columns = find_columns(reader.names, forecast_names, reader.line)
 
   var cases = Map<Text, List<Case>>(), left_out = List<LeftOut>()
@@ -119,7 +120,7 @@ fn read_rows(text: Str, forecast_names: [Text]) -> Sample {
   }
 
   var airports = cases.map((name, its_cases) => Airport { name, cases: its_cases })
-  airports.sort_by(airport => (without_accents(airport.name), airport.name[..]))
+  airports.sort_by(airport => (spelling.without_accents(airport.name), airport.name[..]))
   forecast_columns: List<Text> = columns.forecasts.map(column => copy reader.names[column])
   Sample { forecast_columns, airports, left_out }
 }
@@ -137,26 +138,6 @@ fn refuse_repeat(edit case_lines: Map<CaseLabel, Int>, take label: CaseLabel, li
   }
 
   case_lines.put(label, line)
-}
-
-// Returns a name in lower case and one normal form, with single spaces and nothing invisible.
-fn plain_name(typed: Str) -> Text {
-  var visible = ""
-  for char in typed.chars {
-    if not unicode.is_default_ignorable(char) { visible.push_char(char) }
-  }
-
-  unicode.name_key(unicode.words(visible).join(" "))
-}
-
-// Accents are the marks that belong to no one script. A letter such as Ø has none to take off.
-fn without_accents(name: Str) -> Text {
-  var bare = ""
-  for char in unicode.nfd(name).chars {
-    if unicode.script(char) is not :inherited { bare.push_char(char) }
-  }
-
-  unicode.nfc(bare)
 }
 
 fn find_columns(names: [Text], forecast_names: [Text], line: Int) -> Columns {
@@ -213,7 +194,7 @@ fn is_missing(cell: Str) -> Bool { missing_marks.has(cell.lower_ascii()) }
 
 // Returns an airport or a reference cell in capitals, or none if it's marked as missing.
 fn read_label(cell: Str) -> Text? {
-  label = unicode.nfc(unicode.upper(plain_name(cell)))
+  label = spelling.capitals(cell)
   if is_missing(label) { none } else { label }
 }
 
