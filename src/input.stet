@@ -1,6 +1,7 @@
 // Reads a forecaster's CSV file, which has a header and then a row for each case.
 import csv
 import unicode
+import ./header
 import ./ranks { Case, Knots, max_knots }
 import ./spelling
 
@@ -23,37 +24,10 @@ pub table Gap | description: Str {
 
 pub data Invalid { line: Int, reason: Text }
 
-// A mistake in the names that the user gave for the forecasts' columns.
-pub data WrongName { reason: Text }
-
-// The positions of the columns in each row.
-data Columns {
-  airport: Int,
-  observed: Int,
-  forecasts: List<Int>,
-  references: List<Int>,
-  date: Int?,  // This is one of the references too.
-}
-
 // What tells one case from another. A reference cell that's missing is none.
 data CaseLabel { airport: Text, references: List<Text?> }
 
-// These are reference columns with or without --forecasts.
-const label_columns: List<Text> = ["case", "date", "time"]
 const missing_marks: List<Text> = ["", "m", "na"]
-
-// Splits the value of --forecasts into names that `parse` can compare with the columns'.
-pub fn parse_forecast_names(list: Str) -> List<Text> {
-  names = list.split(',').map(typed => spelling.plain(typed))
-  for at, name in names {
-    if name.is_empty() { fail WrongName { reason: "name {at + 1} is empty" } }
-    if name is "airport" | "observed" or label_columns.has(name) {
-      fail WrongName { reason: "\"{name}\" can't be a forecast" }
-    }
-  }
-
-  names
-}
 
 // With no `forecast_names`, the forecasts are the f columns, and an unknown column is a mistake.
 pub fn parse(bytes: [u8], forecast_names: [Text] = []) -> Sample {
@@ -96,7 +70,9 @@ fn cut_at_open_quote(text: Str) -> Str {
 fn read_rows(text: Str, forecast_names: [Text]) -> Sample {
   var reader = csv.named_reader(text, ',')
   reader.rename_columns(name => spelling.plain(name))
-  columns = find_columns(reader.names, forecast_names, reader.line)
+  columns = header.find_columns(reader.names, forecast_names) catch header.WrongHeader(e) {
+    fail Invalid { line: reader.line, reason: e.reason }
+  }
 
   var cases = Map<Text, List<Case>>(), left_out = List<LeftOut>()
   var case_lines = Map<CaseLabel, Int>()
@@ -112,8 +88,8 @@ fn read_rows(text: Str, forecast_names: [Text]) -> Sample {
       some(_) if forecasts.is_empty() => left_out.push(LeftOut { line, airport, gap: :forecasts })
       some(observed) => {
         references = columns.references.map(column => read_label(reader.row[column]))
+        date = if columns.date_in_references is some(at) { references[at] } else { none }
         refuse_repeat(edit case_lines, CaseLabel { airport, references }, line)
-        date = if columns.date is some(column) { read_label(reader.row[column]) } else { none }
         cases.get_or_insert(airport, []).push(Case { observed, forecasts, date })
       }
     }
@@ -138,56 +114,6 @@ fn refuse_repeat(edit case_lines: Map<CaseLabel, Int>, take label: CaseLabel, li
   }
 
   case_lines.put(label, line)
-}
-
-fn find_columns(names: [Text], forecast_names: [Text], line: Int) -> Columns {
-  var airport: Int? = none, observed: Int? = none
-  var forecasts = List<Int>(), references = List<Int>()
-  for column, name in names {
-    match name {
-      "airport" => airport = column
-      "observed" => observed = column
-      // Row numbers are often exported without a name, and would hide every repeated case.
-      "" => fail Invalid { line, reason: "column {column + 1} has no name" }
-      _ if is_forecast(name, forecast_names) => forecasts.push(column)
-      _ if label_columns.has(name) or not forecast_names.is_empty() => references.push(column)
-      else => fail Invalid {
-        line,
-        reason: "column \"{name}\" isn't airport, observed, case, date, time or a forecast such "
-          + "as f1. To allow other columns, name the forecasts with --forecasts",
-      }
-    }
-  }
-
-  if airport is some(airport_at) and observed is some(observed_at) {
-    if forecast_names.first_where(given => not names.any(name => takes(given, name)))
-        is some(idle) {
-      fail WrongName { reason: "\"{idle}\" matches no column" }
-    }
-
-    if forecasts.size >= 1 {
-      date = names.find("date")
-      return Columns { airport: airport_at, observed: observed_at, forecasts, references, date }
-    }
-  }
-
-  fail Invalid {
-    line,
-    reason: "expected a header with airport, observed and at least one forecast",
-  }
-}
-
-fn is_forecast(column_name: Str, forecast_names: [Text]) -> Bool {
-  if forecast_names.is_empty() { return takes("f", column_name) }
-  forecast_names.any(given => takes(given, column_name))
-}
-
-// A forecast's name takes the columns that have that name, alone or followed by digits. But one
-// that ends in a digit is already numbered, and takes only its own.
-fn takes(forecast_name: Str, column_name: Str) -> Bool {
-  if forecast_name.bytes.last() is some('0'..='9') { return column_name == forecast_name }
-
-  column_name.strip_prefix(forecast_name) is some(rest) and rest.bytes.all(byte => byte.is_digit())
 }
 
 fn is_missing(cell: Str) -> Bool { missing_marks.has(cell.lower_ascii()) }

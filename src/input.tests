@@ -1,4 +1,4 @@
-fn refusal(text: Str, forecast_names: [Text] = []) -> Text {
+pub fn refusal(text: Str, forecast_names: [Text] = []) -> Text {
   _ = parse(text, forecast_names) catch Invalid(e) { return "{e.line}: {e.reason}" }
   "accepted"
 }
@@ -40,19 +40,8 @@ test "only whole knots are winds, even in a row that would be left out" {
     == "2: expected whole knots in column \"observed\", but found \"{cell}\""
 }
 
-test "a header needs an airport, an observation and a forecast" {
-  expect refusal(each("", "airport,f1", "observed,f1", "airport,observed,date"))
-    == "1: expected a header with airport, observed and at least one forecast"
-  expect refusal("X,1,2").starts_with("1: column \"x\" isn't airport, observed, ")
-  expect parse(each("", "airport,m1"), ["m", "gfs"]) fails Invalid { line: 1, .. }
-}
-
-test "a file that could be misread is refused" {
-  expect refusal(",airport,observed,f1\n0,X,1,2") == "1: column 1 has no name"
-  expect parse(",airport,observed,m\n0,X,1,2", ["m"]) fails Invalid { line: 1, .. }
+test "a row with no airport, or of the wrong length, is refused" {
   expect refusal("airport,observed,f1\n ,1,2") == "2: the airport is missing"
-  expect refusal("airport,observed,f1,F1\nX,1,2,3")
-    == "1: {csv.ErrorKind.duplicate_column.message()}"
   expect refusal("airport,observed,f1,f2\n{each("X,1,2", "X,1,2,3,4")}")
     == "2: {csv.ErrorKind.wrong_cell_count.message()}"
 }
@@ -339,27 +328,6 @@ test "of two rows with mistakes, the first is reported" {
   start = concat(["airport,date,observed,f1\nX,1,2,3\n", first.bytes, "\n"])
   expect parse(start) fails Invalid { line: 3, .. }
   expect parse(concat([start, second.bytes])) fails Invalid { line: 3, .. }
-}
-
-type Number = Int where 0 <= it <= 120
-
-test "names that end in a digit take just their own columns, and each has to have one" (
-  first: Number,
-  others: List<Number>,
-  absent: List<Number>,
-) {
-  stem = each("f", "", "run 2 m", "é")
-  given = Set.of([first] + others.first_items(2)).keys().map(number => "{stem}{number}")
-  columns = List
-    .filled_by(121, number => "{stem}{number}")
-    .filter(name => not absent.any(number => name == "{stem}{number}"))
-  text = "airport,observed,{columns.join(",")},{stem}01"
-
-  if given.all(name => columns.has(name)) {
-    expect parse(text, given).forecast_columns == columns.filter(name => given.has(name))
-  } else {
-    expect parse(text, given) fails WrongName { .. }
-  }
 }
 
 type Zeros = Int where 1 <= it <= 30  // That's more places than a float can hold.

@@ -5,6 +5,7 @@ import cli
 import io
 import system
 import ./correction
+import ./header
 import ./input
 import ./report
 import ./verdict
@@ -45,7 +46,7 @@ type Failure = bad_input(Text) | wrong_option(Text) | read_failed(Text) | write_
 const nothing_to_rank = "no row has both an observed wind and a forecast"
 
 fn run(options: Options) {
-  sample = read_sample(options.file, options.forecasts) catch input.WrongName(e) {
+  sample = read_sample(options.file, options.forecasts) catch header.WrongName(e) {
     fail Failure.wrong_option("--forecasts: {e.reason}")
   }
 
@@ -57,7 +58,7 @@ fn run(options: Options) {
 }
 
 fn read_sample(file: cli.FileOrDash?, forecasts: Str?) -> input.Sample {
-  names: List<Text> = if forecasts is some(list) { input.parse_forecast_names(list) } else { [] }
+  names: List<Text> = if forecasts is some(list) { header.parse_forecast_names(list) } else { [] }
   bytes = io.reader_or_stdin(file?.path()).read_all() catch e { fail Failure.read_failed("{e}") }
   input.parse(bytes, names) catch input.Invalid(e) {
     fail Failure.bad_input("line {e.line}: {e.reason}")

@@ -1,5 +1,6 @@
 // These go through the reader, to see that it compares and orders names by their plain forms.
-import ./input { parse, parse_forecast_names }
+import ./header { parse_forecast_names }
+import ./input { parse }
 
 test "an airport isn't split by an invisible character, or by how an accent was typed" {
   sample = parse("airport,observed,f1\nZürich,1,2\nZu\u{308}rich,1,2\nZürich\u{200b},1,2\n")
