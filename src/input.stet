@@ -1,7 +1,7 @@
 // Reads a forecaster's CSV file, which has a header and then a row for each case.
 import csv
 import unicode
-import ./header
+import ./header { Columns }
 import ./ranks { Case, Knots, max_knots }
 import ./spelling
 
@@ -25,7 +25,9 @@ pub table Gap | description: Str {
 pub data Invalid { line: Int, reason: Text }
 
 // What tells one case from another. A reference cell that's missing is none.
-data CaseLabel { airport: Text, references: List<Text?> }
+data CaseKey { airport: Text, references: List<Text?> }
+
+type Row = case(CaseKey, Case) | left_out(LeftOut)
 
 const missing_marks: List<Text> = ["", "m", "na"]
 
@@ -45,7 +47,7 @@ pub fn parse(bytes: [u8], forecast_names: [Text] = []) -> Sample {
 }
 
 fn parse_text(text: Str, forecast_names: [Text]) -> Sample {
-  read_rows(cut_at_open_quote(text), forecast_names) catch csv.ParseError { line, kind } {
+  read_sample(cut_at_open_quote(text), forecast_names) catch csv.ParseError { line, kind } {
     if kind is :unclosed_quote {
       fail Invalid { line, reason: "a quote isn't closed on its line" }
     }
@@ -67,61 +69,78 @@ fn cut_at_open_quote(text: Str) -> Str {
   text
 }
 
-fn read_rows(text: Str, forecast_names: [Text]) -> Sample {
+fn read_sample(text: Str, forecast_names: [Text]) -> Sample {
   var reader = csv.named_reader(text, ',')
   reader.rename_columns(name => spelling.plain(name))
   columns = header.find_columns(reader.names, forecast_names) catch header.WrongHeader(e) {
     fail Invalid { line: reader.line, reason: e.reason }
   }
 
-  var cases = Map<Text, List<Case>>(), left_out = List<LeftOut>()
-  var case_lines = Map<CaseLabel, Int>()
-  while reader.next() {
-    line = reader.line
-    airport = read_label(reader.row[columns.airport])
-      else fail Invalid { line, reason: "the airport is missing" }
+  forecast_columns: List<Text> = columns.forecasts.map(column => copy reader.names[column])
+  (cases, left_out) = group_rows(edit reader, columns)
+  Sample { forecast_columns, airports: in_alphabetical_order(cases), left_out }
+}
 
-    observation = read_wind(reader, columns.observed)
-    forecasts = columns.forecasts.filter_map(column => read_wind(reader, column))
-    match observation {
-      none => left_out.push(LeftOut { line, airport, gap: :observation })
-      some(_) if forecasts.is_empty() => left_out.push(LeftOut { line, airport, gap: :forecasts })
-      some(observed) => {
-        references = columns.references.map(column => read_label(reader.row[column]))
-        date = if columns.date_in_references is some(at) { references[at] } else { none }
-        refuse_repeat(edit case_lines, CaseLabel { airport, references }, line)
-        cases.get_or_insert(airport, []).push(Case { observed, forecasts, date })
+// Returns each airport's cases, and the rows that were left out. Fails at the first mistake.
+fn group_rows(edit reader: csv.Reader, columns: Columns) -> (Map<Text, List<Case>>, List<LeftOut>) {
+  var cases = Map<Text, List<Case>>(), left_out = List<LeftOut>()
+  var case_lines = Map<CaseKey, Int>()
+  while reader.next() {
+    match read_row(reader, columns) {
+      :left_out(row) => left_out.push(row)
+      :case(key, case) => {
+        cases.get_or_insert(key.airport, []).push(case)
+        refuse_repeat(edit case_lines, key, reader.line)
       }
     }
   }
 
-  var airports = cases.map((name, its_cases) => Airport { name, cases: its_cases })
-  airports.sort_by(airport => (spelling.without_accents(airport.name), airport.name[..]))
-  forecast_columns: List<Text> = columns.forecasts.map(column => copy reader.names[column])
-  Sample { forecast_columns, airports, left_out }
+  (cases, left_out)
 }
 
-// Records the line of a case, and fails if an earlier one had the same label.
-fn refuse_repeat(edit case_lines: Map<CaseLabel, Int>, take label: CaseLabel, line: Int) {
+// Records the line of a case, and fails if an earlier one had the same key.
+fn refuse_repeat(edit case_lines: Map<CaseKey, Int>, take key: CaseKey, line: Int) {
   // Equal winds can be honest, so only a reference cell can show that a case is repeated.
-  if label.references.all(cell => cell is none) { return }
+  if key.references.all(cell => cell is none) { return }
 
-  if case_lines.get(label) is some(earlier) {
+  if case_lines.get(key) is some(earlier) {
     fail Invalid {
       line,
       reason: "this case has the same airport and reference cells as line {earlier}",
     }
   }
 
-  case_lines.put(label, line)
+  case_lines.put(key, line)
+}
+
+fn in_alphabetical_order(cases: Map<Text, List<Case>>) -> List<Airport> {
+  var airports = cases.map((name, its_cases) => Airport { name, cases: its_cases })
+  airports.sort_by(airport => (spelling.without_accents(airport.name), airport.name[..]))
+  airports
+}
+
+// Every wind is checked, even in a row that's left out.
+fn read_row(reader: csv.Reader, columns: Columns) -> Row {
+  line = reader.line
+  airport = read_text(reader.row[columns.airport])
+    else fail Invalid { line, reason: "the airport is missing" }
+
+  observation = read_wind(reader, columns.observed)
+  forecasts = columns.forecasts.filter_map(column => read_wind(reader, column))
+  observed = observation else return :left_out(LeftOut { line, airport, gap: :observation })
+  if forecasts.is_empty() { return :left_out(LeftOut { line, airport, gap: :forecasts }) }
+
+  references = columns.references.map(column => read_text(reader.row[column]))
+  date = if columns.date_in_references is some(at) { references[at] } else { none }
+  :case(CaseKey { airport, references }, Case { observed, forecasts, date })
 }
 
 fn is_missing(cell: Str) -> Bool { missing_marks.has(cell.lower_ascii()) }
 
 // Returns an airport or a reference cell in capitals, or none if it's marked as missing.
-fn read_label(cell: Str) -> Text? {
-  label = spelling.capitals(cell)
-  if is_missing(label) { none } else { label }
+fn read_text(cell: Str) -> Text? {
+  text = spelling.capitals(cell)
+  if is_missing(text) { none } else { text }
 }
 
 // Returns none if the cell is marked as missing.
