@@ -1,7 +1,11 @@
+// The tests of choosing columns are in header.tests, and those of names in spelling.tests.
+
 pub fn refusal(text: Str, forecast_names: [Text] = []) -> Text {
   _ = parse(text, forecast_names) catch Invalid(e) { return "{e.line}: {e.reason}" }
   "accepted"
 }
+
+// Rows: each is a case of its airport, or is listed.
 
 test "cases are grouped by airport, however its name is typed" {
   sample = parse(
@@ -17,11 +21,6 @@ test "cases are grouped by airport, however its name is typed" {
   ]
 }
 
-test "a missing forecast is not a calm" {
-  sample = parse("airport,observed,f1,f2,f3\nX,3,0,{each("", " ", "M", "NA", "na")},4")
-  expect sample.airports[0].cases == [Case { observed: 3, forecasts: [0, 4] }]
-}
-
 test "rows with nothing to rank are listed" {
   sample = parse("airport,observed,f1,f2\nX,,1,2\n\nY,3,,M\n")
   expect sample.airports.is_empty()
@@ -29,21 +28,6 @@ test "rows with nothing to rank are listed" {
     LeftOut { line: 2, airport: "X", gap: :observation },
     LeftOut { line: 4, airport: "Y", gap: :forecasts },
   ]
-}
-
-test "only whole knots are winds, even in a row that would be left out" {
-  cell =
-    each("-1", "7.5", "12G20", "1e2", "calm", "-99999999999999999999", ".0", "-1.0", "M.0", "NA.0")
-  expect refusal("airport,observed,f1\nX,{each("1", "")},{cell}")
-    == "2: expected whole knots in column \"f1\", but found \"{cell}\""
-  expect refusal("airport,observed,f1\nX,{cell},1")
-    == "2: expected whole knots in column \"observed\", but found \"{cell}\""
-}
-
-test "a row with no airport, or of the wrong length, is refused" {
-  expect refusal("airport,observed,f1\n ,1,2") == "2: the airport is missing"
-  expect refusal("airport,observed,f1,f2\n{each("X,1,2", "X,1,2,3,4")}")
-    == "2: {csv.ErrorKind.wrong_cell_count.message()}"
 }
 
 test "every row is a case or is listed" (rows: List<(Bool, Knots?, Knots?, Knots?)>) {
@@ -75,7 +59,7 @@ test "every wind is read as written, for its own airport" (
   rows: List<(Name, Bool, Mark, Knots?, (Knots?, Knots?, Knots?))>,
   ends_in_cr: Bool,
 ) {
-  // The labels hold numbers, so that one would be noticed if it were read as a forecast.
+  // The reference cells hold numbers, so that one would be noticed if it were read as a forecast.
   var lines: List<Text> = ["f1,Case,observed,f2,date,airport,f3,time"]
   var expected = Sample { forecast_columns: ["f1", "f2", "f3"], airports: [], left_out: [] }
   var cases = List.filled(Name.all.size, List<Case>())
@@ -107,99 +91,11 @@ test "every wind is read as written, for its own airport" (
   expect parse(lines.join(if ends_in_cr { "\r\n" } else { "\n" })) == expected
 }
 
-test "equal rows with no reference column are separate cases" {
-  case = Case { observed: 250, forecasts: [250, 250] }
-  row = "X,250,250,250\n"
-  expect parse("airport,observed,f1,f2\n{row}{row}").airports[0].cases == [case, case]
-}
+// Missing cells.
 
-test "a mistake's line counts blank lines" {
-  before = "airport,observed,f1,case\n\nX,1,2,\"one, two\"\n\r\n"
-  expect refusal("{before}{each("X,1,x,", ",1,2,", "X,1", "X,1,2,\"open")}").starts_with("5: ")
-}
-
-test "damaged input is read or refused, and never panics" (position: u8, new_byte: Ascii?) {
-  var text = copy "airport,date,observed,f1,f2\n\"X\",1 May,12,M,9\nY,,,3,4\n".bytes
-  index = Int(position) % text.size
-  if new_byte is some(byte) { text[index] = byte } else { text.truncate(index) }
-  _ = refusal(text.utf8_lossy())
-}
-
-test "ditto marks don't give one airport's winds to another" {
-  text = "airport,date,observed,f1\nEGLL,1 May,1,2\nEGPB,\",3,4\nEGPH,\",5,6\n"
-  expect refusal(text) == "3: a quote isn't closed on its line"
-  expect refusal("airport,observed,\",f1\nX,1,\",2\nX,3,4,5\n")
-    == "1: a quote isn't closed on its line"
-}
-
-// A stray quote has no partner on its own line.
-table Label | typed: Str        | is_stray: Bool | read_as: Text? {
-  plain     | "1 May"           | false          | "1 MAY"
-  quoted    | "\"May 1, 2026\"" | false          | "MAY 1, 2026"
-  doubled   | "\"\"\"wet\"\"\"" | false          | "\"WET\""
-  two_lines | "\"gusty,\nwet\"" | true           | none
-  lone_cr   | "\"gusty\rwet\""  | true           | none
-  ditto     | "\""              | true           | none
-  opened    | "\"1 May"         | true           | none
-  closed    | "1 May\""         | true           | none
-}
-
-test "whatever quotes the labels have, each row is read as written or the file is refused" (
-  rows: List<(Label, Label)>,
-) {
-  labels = rows.first_items(4)
-  var text = "airport,date,observed,case,f1,f2,f3,time\n", expected = List<Case>()
-  for wind, (date, case) in labels {
-    text.add("X,{date.typed},{wind},{case.typed},{wind},1,2,{wind}\n")
-    expected.push(Case { observed: wind, forecasts: [wind, 1, 2], date: date.read_as })
-  }
-
-  sample = parse(text) catch _ {
-    expect labels.any(((date, case)) => date.is_stray or case.is_stray)
-    return
-  }
-
-  expect sample.airports.flat_map(airport => copy airport.cases) == expected
-}
-
-table Ending | typed: Str {
-  lf         | "\n"
-  crlf       | "\r\n"
-  cr         | "\r"
-}
-
-// A line of a file, which may have several slips at once.
-data DrawnLine { label: Label, is_short: Bool, ending: Ending }
-
-fn DrawnLine.is_sound(self) -> Bool { not @label.is_stray and not @is_short and @ending is not :cr }
-
-test "each line is a row with its own winds, or the first that isn't is refused" (
-  drawn: List<DrawnLine>,
-) {
-  // Each line has its own airport and winds. The label comes before them, among them or last.
-  label_at = each(0..=4)
-  heading = each(Label.all)
-  var names: List<Text> = ["airport", "observed", "f1", "f2"]
-  names.insert(label_at, heading.typed)
-
-  lines = drawn.first_items(4)
-  var text = "{names.join(",")}\n", expected = List<Airport>()
-  for at, line in lines {
-    var cells: List<Text> = ["X{at}", "{at}", "1{at}", "2{at}"]
-    if line.is_short { cells.truncate(3) }
-    cells.insert(min(label_at, cells.size), line.label.typed)
-    text.add("{cells.join(",")}{line.ending.typed}")
-    case = Case { observed: at, forecasts: [10 + at, 20 + at] }
-    expected.push(Airport { name: "X{at}", cases: [case] })
-  }
-
-  if heading.is_stray {
-    expect refusal(text, ["f"]).starts_with("1: ")
-  } else if lines.find_where(line => not line.is_sound()) is some(at) {
-    expect refusal(text, ["f"]).starts_with("{at + 2}: ")
-  } else {
-    expect parse(text, ["f"]).airports == expected
-  }
+test "a missing forecast is not a calm" {
+  sample = parse("airport,observed,f1,f2,f3\nX,3,0,{each("", " ", "M", "NA", "na")},4")
+  expect sample.airports[0].cases == [Case { observed: 3, forecasts: [0, 4] }]
 }
 
 test "a missing airport isn't an airport called NA" {
@@ -216,6 +112,154 @@ test "a mark for a missing cell means the same as a blank, in any column" {
 
   expect refusal(marked) == refusal(blank)
   if refusal(blank) == "accepted" { expect parse(marked) == parse(blank) }
+}
+
+// Winds.
+
+test "only whole knots are winds, even in a row that would be left out" {
+  cell =
+    each("-1", "7.5", "12G20", "1e2", "calm", "-99999999999999999999", ".0", "-1.0", "M.0", "NA.0")
+  expect refusal("airport,observed,f1\nX,{each("1", "")},{cell}")
+    == "2: expected whole knots in column \"f1\", but found \"{cell}\""
+  expect refusal("airport,observed,f1\nX,{cell},1")
+    == "2: expected whole knots in column \"observed\", but found \"{cell}\""
+}
+
+test "a wind in any column or row is refused just if it's above 250 knots" (drawn: u16) {
+  (typed, is_too_strong) = each(
+    ("{drawn}", drawn > 250),
+    ("250", false),
+    ("251", true),
+    ("{drawn}.0", drawn > 250),
+    ("250.00", false),
+    ("251.0", true),
+    ("+0999", true),
+    ("999.9", true),
+    ("99999999999999999999", true),
+  )
+  column = each(0..3)
+  var cells = List<Text>.filled(3, each("7", ""))
+  cells[column] = typed
+
+  names: List<Text> = ["observed", "f1", "f2"]
+  reason = refusal("airport,{names.join(",")}\nX,{cells.join(",")}")
+  if is_too_strong {
+    expect reason.starts_with(
+      "2: the wind {typed} in column \"{names[column]}\" is above 250 knots"
+    )
+  } else {
+    expect reason == "accepted"
+  }
+}
+
+type Zeros = Int where 1 <= it <= 30  // That's more places than a float can hold.
+
+// Returns a file with this cell as its observed wind, or else as its forecast.
+fn file_with_wind(cell: Str, is_observed: Bool) -> Text {
+  "airport,observed,f1\nX,{if is_observed { "{cell},7" } else { "7,{cell}" }}"
+}
+
+test "a point and zeros don't change a wind, and nothing else may follow one" (
+  knots: Knots,
+  places: Zeros,
+  is_observed: Bool,
+) {
+  (whole, zeros) = ("{each("", "+", "00")}{knots}", "0".repeat(places))
+  expect parse(file_with_wind(" {whole}.{zeros} ", is_observed))
+    == parse(file_with_wind("{knots}", is_observed))
+
+  ending =
+    each(".", ".5", ".{zeros}1", ".1{zeros}", ".0.0", "..0", " .0", ". 0", "e0", ".0e0", ".-0")
+  expect parse(file_with_wind("{whole}{ending}", is_observed)) fails Invalid { line: 2, .. }
+}
+
+// Quotes: a row is one line.
+
+test "ditto marks don't give one airport's winds to another" {
+  text = "airport,date,observed,f1\nEGLL,1 May,1,2\nEGPB,\",3,4\nEGPH,\",5,6\n"
+  expect refusal(text) == "3: a quote isn't closed on its line"
+  expect refusal("airport,observed,\",f1\nX,1,\",2\nX,3,4,5\n")
+    == "1: a quote isn't closed on its line"
+}
+
+// A stray quote has no partner on its own line.
+table Quoting | typed: Str        | is_stray: Bool | read_as: Text? {
+  plain       | "1 May"           | false          | "1 MAY"
+  quoted      | "\"May 1, 2026\"" | false          | "MAY 1, 2026"
+  doubled     | "\"\"\"wet\"\"\"" | false          | "\"WET\""
+  two_lines   | "\"gusty,\nwet\"" | true           | none
+  lone_cr     | "\"gusty\rwet\""  | true           | none
+  ditto       | "\""              | true           | none
+  opened      | "\"1 May"         | true           | none
+  closed      | "1 May\""         | true           | none
+}
+
+test "whatever quotes the reference cells have, each row is read as written or the file is refused" (
+  rows: List<(Quoting, Quoting)>,
+) {
+  pairs = rows.first_items(4)
+  var text = "airport,date,observed,case,f1,f2,f3,time\n", expected = List<Case>()
+  for wind, (date, case) in pairs {
+    text.add("X,{date.typed},{wind},{case.typed},{wind},1,2,{wind}\n")
+    expected.push(Case { observed: wind, forecasts: [wind, 1, 2], date: date.read_as })
+  }
+
+  sample = parse(text) catch _ {
+    expect pairs.any(((date, case)) => date.is_stray or case.is_stray)
+    return
+  }
+
+  expect sample.airports.flat_map(airport => copy airport.cases) == expected
+}
+
+table Ending | typed: Str {
+  lf         | "\n"
+  crlf       | "\r\n"
+  cr         | "\r"
+}
+
+// A line of a file, which may have several slips at once.
+data DrawnLine { reference: Quoting, is_short: Bool, ending: Ending }
+
+fn DrawnLine.is_sound(self) -> Bool {
+  not @reference.is_stray and not @is_short and @ending is not :cr
+}
+
+test "each line is a row with its own winds, or the first that isn't is refused" (
+  drawn: List<DrawnLine>,
+) {
+  // Each line has its own airport and winds. Its reference cell may be in any column.
+  reference_at = each(0..=4)
+  heading = each(Quoting.all)
+  var names: List<Text> = ["airport", "observed", "f1", "f2"]
+  names.insert(reference_at, heading.typed)
+
+  lines = drawn.first_items(4)
+  var text = "{names.join(",")}\n", expected = List<Airport>()
+  for at, line in lines {
+    var cells: List<Text> = ["X{at}", "{at}", "1{at}", "2{at}"]
+    if line.is_short { cells.truncate(3) }
+    cells.insert(min(reference_at, cells.size), line.reference.typed)
+    text.add("{cells.join(",")}{line.ending.typed}")
+    case = Case { observed: at, forecasts: [10 + at, 20 + at] }
+    expected.push(Airport { name: "X{at}", cases: [case] })
+  }
+
+  if heading.is_stray {
+    expect refusal(text, ["f"]).starts_with("1: ")
+  } else if lines.find_where(line => not line.is_sound()) is some(at) {
+    expect refusal(text, ["f"]).starts_with("{at + 2}: ")
+  } else {
+    expect parse(text, ["f"]).airports == expected
+  }
+}
+
+// Repeated cases.
+
+test "equal rows with no reference column are separate cases" {
+  case = Case { observed: 250, forecasts: [250, 250] }
+  row = "X,250,250,250\n"
+  expect parse("airport,observed,f1,f2\n{row}{row}").airports[0].cases == [case, case]
 }
 
 // Ways to type a reference cell. Two of them agree just if they have the same meaning.
@@ -276,31 +320,17 @@ test "a file is refused at its first repeated case, and only if it has one" (row
     == rows.count(row => row.is_case())
 }
 
-test "a wind in any column or row is refused just if it's above 250 knots" (drawn: u16) {
-  (typed, is_too_strong) = each(
-    ("{drawn}", drawn > 250),
-    ("250", false),
-    ("251", true),
-    ("{drawn}.0", drawn > 250),
-    ("250.00", false),
-    ("251.0", true),
-    ("+0999", true),
-    ("999.9", true),
-    ("99999999999999999999", true),
-  )
-  column = each(0..3)
-  var cells = List<Text>.filled(3, each("7", ""))
-  cells[column] = typed
+// Other mistakes, and which one is reported.
 
-  names: List<Text> = ["observed", "f1", "f2"]
-  reason = refusal("airport,{names.join(",")}\nX,{cells.join(",")}")
-  if is_too_strong {
-    expect reason.starts_with(
-      "2: the wind {typed} in column \"{names[column]}\" is above 250 knots"
-    )
-  } else {
-    expect reason == "accepted"
-  }
+test "a row with no airport, or of the wrong length, is refused" {
+  expect refusal("airport,observed,f1\n ,1,2") == "2: the airport is missing"
+  expect refusal("airport,observed,f1,f2\n{each("X,1,2", "X,1,2,3,4")}")
+    == "2: {csv.ErrorKind.wrong_cell_count.message()}"
+}
+
+test "a mistake's line counts blank lines" {
+  before = "airport,observed,f1,case\n\nX,1,2,\"one, two\"\n\r\n"
+  expect refusal("{before}{each("X,1,x,", ",1,2,", "X,1", "X,1,2,\"open")}").starts_with("5: ")
 }
 
 test "a byte that isn't UTF-8 doesn't hide a mistake in an earlier row" {
@@ -330,23 +360,9 @@ test "of two rows with mistakes, the first is reported" {
   expect parse(concat([start, second.bytes])) fails Invalid { line: 3, .. }
 }
 
-type Zeros = Int where 1 <= it <= 30  // That's more places than a float can hold.
-
-// Returns a file with this cell as its observed wind, or else as its forecast.
-fn file_with_wind(cell: Str, is_observed: Bool) -> Text {
-  "airport,observed,f1\nX,{if is_observed { "{cell},7" } else { "7,{cell}" }}"
-}
-
-test "a point and zeros don't change a wind, and nothing else may follow one" (
-  knots: Knots,
-  places: Zeros,
-  is_observed: Bool,
-) {
-  (whole, zeros) = ("{each("", "+", "00")}{knots}", "0".repeat(places))
-  expect parse(file_with_wind(" {whole}.{zeros} ", is_observed))
-    == parse(file_with_wind("{knots}", is_observed))
-
-  ending =
-    each(".", ".5", ".{zeros}1", ".1{zeros}", ".0.0", "..0", " .0", ". 0", "e0", ".0e0", ".-0")
-  expect parse(file_with_wind("{whole}{ending}", is_observed)) fails Invalid { line: 2, .. }
+test "damaged input is read or refused, and never panics" (position: u8, new_byte: Ascii?) {
+  var text = copy "airport,date,observed,f1,f2\n\"X\",1 May,12,M,9\nY,,,3,4\n".bytes
+  index = Int(position) % text.size
+  if new_byte is some(byte) { text[index] = byte } else { text.truncate(index) }
+  _ = refusal(text.utf8_lossy())
 }
