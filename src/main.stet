@@ -76,7 +76,13 @@ fn report_on_all(sample: input.Sample, alpha: verdict.Alpha, gives_bias: Bool) -
   report.render(sample, judged)
 }
 
-fn report_on_windy(sample: input.Sample, limit: windy.Limit, alpha: verdict.Alpha) -> Text {
+fn report_on_windy(take sample: input.Sample, limit: windy.Limit, alpha: verdict.Alpha) -> Text {
+  selection = select_windy(sample, limit)
+  report.render_windy(selection, verdict.judge(selection.kept.airports, alpha))
+}
+
+// Fails if no case is windy. This takes the sample so that the light cases' memory is freed.
+fn select_windy(take sample: input.Sample, limit: windy.Limit) -> windy.Selection {
   if sample.airports.is_empty() {
     fail Failure.bad_input("no case is windy, since {nothing_to_rank}")
   }
@@ -86,7 +92,7 @@ fn report_on_windy(sample: input.Sample, limit: windy.Limit, alpha: verdict.Alph
     fail Failure.bad_input("no case is windy: none has a wind of {limit} kt or more")
   }
 
-  report.render_windy(selection, verdict.judge(selection.kept.airports, alpha))
+  selection
 }
 
 fn print(output: Str) {

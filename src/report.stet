@@ -30,7 +30,7 @@ const narrow_note = "\"too narrow\" beside a bias may be due to the bias alone."
 const bias_advice = "Use --bias to tell them apart."
 
 pub fn render(sample: Sample, judged: Verdict) -> Text {
-  var sections: List<Text> = [opening_lines(sample, judged) + left_out_lines(sample)]
+  var sections: List<Text> = [introduction(sample, judged)]
   for airport in judged.airports { sections.push(airport_section(airport, sample)) }
   sections.append(notes_on_words(judged.findings()))
   if judged.has_narrow_beside_bias() { sections.push("{narrow_note} {bias_advice}\n") }
@@ -41,9 +41,7 @@ pub fn render(sample: Sample, judged: Verdict) -> Text {
 // This gives no advice to use --bias, which can't be used with --windy.
 pub fn render_windy(selection: Selection, judged: Verdict) -> Text {
   sample = selection.kept
-  var sections: List<Text> = [
-    opening_lines(sample, judged) + selection_lines(selection) + left_out_lines(sample),
-  ]
+  var sections: List<Text> = [introduction(sample, judged, selection_lines(selection))]
   for airport in judged.airports { sections.push(airport_section(airport, sample)) }
   sections.append(notes_on_words(judged.findings()))
   if judged.has_narrow_beside_bias() { sections.push("{narrow_note}\n") }
@@ -52,7 +50,7 @@ pub fn render_windy(selection: Selection, judged: Verdict) -> Text {
 }
 
 pub fn render_with_bias(sample: Sample, corrected: CorrectedVerdict) -> Text {
-  var sections: List<Text> = [opening_lines(sample, corrected.plain) + left_out_lines(sample)]
+  var sections: List<Text> = [introduction(sample, corrected.plain)]
   for airport in corrected.airports { sections.push(corrected_section(airport, sample)) }
   findings = corrected.airports.flat_map(airport => copy airport.judged.findings)
   sections.append(notes_on_words(findings))
@@ -69,15 +67,13 @@ fn notes_on_words(findings: [Finding]) -> List<Text> {
   notes
 }
 
-fn opening_lines(sample: Sample, judged: Verdict) -> Text {
-  columns = printf.replace_control_chars(sample.forecast_columns.join(", "))
+// Any `option_lines` come between the threshold and the rows that were left out.
+fn introduction(sample: Sample, judged: Verdict, option_lines: Str = "") -> Text {
   alpha = judged.alpha.text().without_trailing_zeros()
   threshold = judged.threshold.to_significant().text()
-  "Forecasts: {columns}\nThreshold: {alpha} / {judged.test_count} tests = {threshold}\n"
-}
-
-fn left_out_lines(sample: Sample) -> Text {
-  var text = ""
+  var text = "Forecasts: {printf.replace_control_chars(sample.forecast_columns.join(", "))}\n"
+  text.add("Threshold: {alpha} / {judged.test_count} tests = {threshold}\n")
+  text.add(option_lines)
   for row in sample.left_out {
     airport = printf.replace_control_chars(row.airport)
     text.add("Left out: line {row.line}, {airport}, has {row.gap.description}\n")
