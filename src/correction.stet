@@ -165,8 +165,6 @@ fn spread_finding(
 
   test = hardest_test(fault, plain.airport.cases, correction)
   outcome = verdict.outcome_of(test, threshold)
-  proof ratio.order_is_transitive(test.chance.value.ratio(), threshold.ratio())
-  proof ratio.order_is_transitive(test.smallest_chance.ratio(), threshold.ratio())
   if outcome is not :declared and plain.declared() == [fault] {
     return Finding { test, outcome: :if_unbiased }
   }

@@ -250,7 +250,6 @@ pub fn draws_for(fault: Fault, cases: [Case]) -> List<Gains> {
   // Without this step, the search for the next one sometimes reaches its limit.
   prove every at, case in cases { is_shifted(draws[at], rows[at], seen[at]) } by {
     prove rows[at] == wind_scores(fault, case)
-    prove is_shifted(draws[at], wind_scores(fault, case), wind_score(fault, case, case.observed))
   }
 
   proof gains_count_scores(draws, rows, seen, ratio.whole(0), seen_total(fault, cases))

@@ -33,7 +33,5 @@ proof fn order_has_each_bias_tried(found: Correction, order: [Bias]) {
   require every knots: Bias { order.has(knots) == found.is_between_limits(knots) }
   claim every knots: Bias {
     if found.tries(knots) { ([found.estimate] + order).has(knots) }
-  } by {
-    prove order.has(knots) == found.is_between_limits(knots)
   }
 }
